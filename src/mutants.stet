@@ -1,0 +1,115 @@
+// The small deliberate bugs, and where in a file each can go.
+import ./languages { Language }
+import ./scanner { Token }
+
+// A file of the project, by its path from the project's top.
+pub data Source { path: Text, contents: List<u8> }
+
+// Replaces the bytes from `from` to `to`. Lines count from 1.
+pub data Change { from: Size, to: Size, line: Size, replacement: Text } where from < to
+
+// One change to one of a list of sources.
+pub data Mutant { source: Size, change: Change }
+
+// A comparison is both moved by one and flipped.
+table replacements_of_word(word: Str) -> Str {
+  "-lt"   => "-le -gt"
+  "-le"   => "-lt -ge"
+  "-gt"   => "-ge -lt"
+  "-ge"   => "-gt -le"
+  "-eq"   => "-ne"
+  "-ne"   => "-eq"
+  "=="    => "!="
+  "!="    => "=="
+  "==="   => "!=="
+  "!=="   => "==="
+  "&&"    => "||"
+  "||"    => "&&"
+  "true"  => "false"
+  "false" => "true"
+  else    => ""
+}
+
+// In a shell's command these would be redirections, patterns and arguments.
+table replacements_in_expression(word: Str) -> Str {
+  "<"     => "<= >"
+  "<="    => "< >="
+  ">"     => ">= <"
+  ">="    => "> <="
+  "+"     => "-"
+  "-"     => "+"
+  "*"     => "/"
+  "/"     => "*"
+  "+="    => "-="
+  "-="    => "+="
+  "++"    => "--"
+  "--"    => "++"
+  "and"   => "or"
+  "or"    => "and"
+  "True"  => "False"
+  "False" => "True"
+  "0"     => "1"
+  "1"     => "0"
+  else    => replacements_of_word(word)
+}
+
+// Tells `a * b` and `a*b` from `char *p`, `f(*args)` and `List<T>`. Mutants of those wouldn't
+// compile, and would count as caught whatever the tests do.
+fn is_between_operands(contents: [u8], token: Token, language: Language) -> Bool {
+  before = contents.get(token.from - 1) else return false
+  after = contents.get(token.to) else return false
+  if before.is_space() or after.is_space() {
+    is_list_item = contents[token.to..].trim_start().first() is some(')' | ',')
+    return before.is_space() and after.is_space() and not is_list_item
+  }
+
+  if language.has_angle_brackets and contents[token.from] is '<' | '>' { return false }
+  (scanner.is_word_byte(before) or before is ')' | ']')
+    and (scanner.is_word_byte(after) or after == '(')
+}
+
+// Returns the words that may take the token's place, with spaces between them.
+fn replacements(contents: [u8], token: Token, language: Language) -> Text {
+  word = contents[token.from..token.to].utf8() else return ""
+  if token.is_shell_word { return replacements_of_word(word) }
+  needs_operands = word is "<" | ">" | "+" | "-" | "*" | "/"
+  if needs_operands and not is_between_operands(contents, token, language) { return "" }
+  replacements_in_expression(word)
+}
+
+pub fn changes(source: Source) -> List<Change> {
+  language = languages.of_file(source.path, source.contents)
+  var found = List<Change>(), line = 1, counted_to = 0
+  for token in scanner.tokens(source.contents, language) {
+    line += source.contents[counted_to..token.from].count(byte => byte == '\n')
+    counted_to = token.from
+    words = replacements(source.contents, token, language)
+    for replacement in words.words() {
+      found.push(Change { from: token.from, to: token.to, line, replacement })
+    }
+  }
+
+  found
+}
+
+// Returns every mutant of the sources, in the order of the sources and of their text.
+pub fn find(sources: [Source]) -> List<Mutant> {
+  var found = List<Mutant>()
+  for index, source in sources {
+    for change in changes(source) { found.push(Mutant { source: index, change }) }
+  }
+
+  found
+}
+
+pub fn Change.apply(self, contents: [u8]) -> List<u8> {
+  require @to <= contents.size
+
+  // Every byte before and after the change is kept.
+  claim result == contents[..@from] + @replacement.bytes + contents[@to..]
+
+  var altered = copy contents[..@from]
+  altered.extend(@replacement)
+  altered.extend(contents[@to..])
+  altered
+}
