@@ -1,0 +1,50 @@
+// Lists and reads the engineer's project. Nothing here can change a file.
+import file_details
+import io
+import system
+import ./mutants { Source }
+import ./selection { Patterns, Selection }
+
+pub type Kind = folder | file | link(target: Text)
+
+// `path` starts at the project's top, whose own path is empty.
+pub data Entry { path: Text, kind: Kind, mode: Mode, modified: system.FileTime }
+
+pub type Mode = Int where 0 <= it <= 0o777
+
+pub fn join(folder: Str, name: Str) -> Text {
+  if folder.is_empty() or name.is_empty() { folder + name } else { "{folder}/{name}" }
+}
+
+// Lists each folder before what's in it, starting with the top. Sockets, pipes and devices can't be
+// copied, and are left out.
+pub fn list(top: io.Folder, excluded: Patterns) -> List<Entry> {
+  below = top.walk(enter: path => not excluded.covers(path)).map(found => found.name)
+  var entries = List<Entry>()
+  for path in [""] + below.filter(path => not excluded.covers(path)) {
+    metadata = file_details.metadata_in(top, path) else continue
+    kind: Kind = match metadata.kind {
+      :folder => :folder
+      :file => :file
+      :link => :link(system.decode_file_name(file_details.link_target_in(top, path)))
+      :pipe | :socket | :char_device | :block_device | :unknown => continue
+    }
+
+    entries.push(Entry { path, kind, mode: metadata.mode & 0o777, modified: metadata.modified })
+  }
+
+  entries
+}
+
+// Reads the files to mutate from `top`, which is the project or a copy of it.
+pub fn read_sources(top: io.Folder, entries: [Entry], selection: Selection) -> List<Source> {
+  var sources = List<Source>()
+  for entry in entries {
+    if entry.kind is not :file or not selection.mutates(entry.path) { continue }
+    contents = top.read(entry.path)
+    is_binary = contents.has(0)
+    if not is_binary { sources.push(Source { path: entry.path, contents }) }
+  }
+
+  sources
+}

@@ -1,0 +1,49 @@
+// Which of a project's files are copied, and which of those are mutated.
+import glob
+import ./languages
+
+// Patterns that each match a path, or a folder and everything below it.
+pub type Patterns { globs: List<glob.Pattern> = [] }
+
+pub fn Patterns.new(texts: [Text]) -> Patterns {
+  Patterns { globs: texts.map(text => glob.Pattern.read(text.trim_suffix("/"), glob.Options {})) }
+}
+
+pub fn Patterns.covers(self, path: Str) -> Bool {
+  var rest = path
+  while not @globs.any(pattern => pattern.matches(rest)) {
+    (folder, some(_)) = rest.cut_last('/') else return false
+    rest = folder
+  }
+
+  true
+}
+
+// Tests, other people's code and build output.
+const not_worth_mutating: List<Text> = [
+  ".*",
+  `{test,tests,spec,specs,__tests__,testdata}`,
+  `{test,tests,conftest,run_tests,run-tests}.*`,
+  `{test_*,test-*,*_test.*,*_tests.*,*_spec.*,*.test.*,*.spec.*,*Test.*,*Tests.*}`,
+  `{vendor,node_modules,third_party,venv,site-packages}`,
+  `./{build,dist,target}`,
+]
+
+pub type Selection { chosen: Patterns?, skipped: Patterns, command_words: List<Text> }
+
+// With no `mutate` patterns, it guesses which files are the project's own source.
+pub fn Selection.new(mutate: [Text], skip: [Text], command: [Text]) -> Selection {
+  if mutate.is_empty() {
+    command_words =
+      command.flat_map(argument => argument.words().map(word => copy word.trim_prefix("./")))
+    Selection { chosen: none, skipped: Patterns(skip + not_worth_mutating), command_words }
+  } else {
+    Selection { chosen: Patterns(mutate), skipped: Patterns(skip), command_words: [] }
+  }
+}
+
+pub fn Selection.mutates(self, path: Str) -> Bool {
+  if @skipped.covers(path) { return false }
+  if @chosen is some(chosen) { return chosen.covers(path) }
+  languages.of_name(path) is not :other and not @command_words.any(word => word == path)
+}
