@@ -30,7 +30,9 @@ pub fn list(top: io.Folder, excluded: Patterns) -> List<Entry> {
       :pipe | :socket | :char_device | :block_device | :unknown => continue
     }
 
-    entries.push(Entry { path, kind, mode: metadata.mode & 0o777, modified: metadata.modified })
+    // This user owns the copy, and has to be able to read it, whoever owns the original.
+    mode = (metadata.mode | if kind is :folder { 0o500 } else { 0o400 }) & 0o777
+    entries.push(Entry { path, kind, mode, modified: metadata.modified })
   }
 
   entries

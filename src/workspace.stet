@@ -1,0 +1,111 @@
+// A folder that looks like the project, for one run of the tests at a time. Its files are hard
+// links, and those stay from one run to the next, so a run costs only a look at each file.
+import file_details
+import ./disk
+import ./links
+import ./mutants { Source }
+import ./project
+import ./snapshot { Snapshot }
+
+pub type Workspace {
+  // The name of the project's folder, which some tools depend on.
+  name: Text,
+  // Each run gets a new path, so that a cache outside the workspace can't take it for an earlier
+  // one.
+  run_number: Int,
+  // The folders and hard links that are in place.
+  present: Set<Text> = Set(),
+}
+
+pub fn Workspace.new(name: Str) -> Workspace { Workspace { name, run_number: 0 } }
+
+// These paths start at the scratch folder.
+fn Workspace.home(self) -> Text { "run-{@run_number}" }
+pub fn Workspace.top(self) -> Text { "{@home()}/{@name}" }
+pub fn Workspace.temp_folder(self) -> Text { "{@top()}.tmp" }
+pub fn Workspace.log(self) -> Text { "{@top()}.log" }
+fn Workspace.place_of(self, path: Str) -> Text { project.join(@top(), path) }
+
+// Fills a new or cleaned workspace, with `altered` in place of the file that has its path.
+pub fn Workspace.prepare(edit self, snapshot: Snapshot, run_number: Int, altered: Source?) {
+  scratch = snapshot.scratch
+  old_home = @home()
+  @run_number = run_number
+  if not @present.is_empty() { scratch.rename(old_home, @home(), durable: false) }
+  disk.make_folder(scratch, @temp_folder())
+
+  for entry in snapshot.entries {
+    if altered is some(source) and source.path == entry.path {
+      @swap_in(snapshot, source, entry.mode)
+    } else if not @present.has(entry.path) {
+      place = @place_of(entry.path)
+      match entry.kind {
+        :folder => disk.make_folder(scratch, place)
+        :file => snapshot.link(entry.path, place)
+        :link(target) => links.create(scratch, place, target)
+      }
+    }
+  }
+
+  // This comes last, since a folder may be read-only, and filling it changes its time.
+  for entry in snapshot.entries {
+    if entry.kind is not :folder { continue }
+    file_details.set_metadata(
+      scratch,
+      @place_of(entry.path),
+      mode: entry.mode,
+      modified: entry.modified,
+    )
+  }
+}
+
+// The altered file has to be a new one. Writing to the link would alter every workspace.
+fn Workspace.swap_in(self, snapshot: Snapshot, altered: Source, mode: project.Mode) {
+  place = @place_of(altered.path)
+  if @present.has(altered.path) { snapshot.scratch.remove(place, durable: false) }
+  file = snapshot.scratch.create_new(place, replacing: none)
+  file.add(altered.contents)
+  file_details.set_metadata(file, mode: mode)
+  file.close()
+}
+
+// After a run, removes everything but the project's folders and the hard links that are still
+// right.
+pub fn Workspace.clean(edit self, snapshot: Snapshot) {
+  scratch = snapshot.scratch
+  @present.clear()
+  if not @open_home(snapshot) { return @remove(snapshot) }
+
+  var pending: List<Text> = [""]
+  while pending.pop() is some(folder) {
+    @present.add(folder)
+    file_details.set_metadata(scratch, @place_of(folder), mode: 0o700)
+    for found in scratch.list(@place_of(folder)) {
+      path = project.join(folder, found.name)
+      if found.stat.kind is :folder and snapshot.has_folder(path) {
+        pending.push(path)
+      } else if snapshot.shares(path, found.stat) {
+        @present.add(path)
+      } else {
+        disk.remove(scratch, @place_of(path))
+      }
+    }
+  }
+}
+
+// Empties the run's own folder but for the workspace, and returns whether that's still there.
+fn Workspace.open_home(self, snapshot: Snapshot) -> Bool {
+  scratch = snapshot.scratch
+  if file_details.metadata_in(scratch, @home())?.kind != :folder { return false }
+  file_details.set_metadata(scratch, @home(), mode: 0o700)
+  for name in scratch.list_names(@home()) {
+    if name != @name { disk.remove(scratch, "{@home()}/{name}") }
+  }
+
+  file_details.metadata_in(scratch, @top())?.kind == :folder
+}
+
+pub fn Workspace.remove(edit self, snapshot: Snapshot) {
+  disk.remove(snapshot.scratch, @home())
+  @present.clear()
+}

@@ -1,0 +1,93 @@
+import file_details
+import io
+import system
+import ./links
+import ./mutants { Source }
+import ./sample { contents }
+
+with Fs, Disk, FileInfo, FileControl = sample.disk()
+
+fn link_count(path: Path) -> Int? { file_details.metadata(path, follow: false)?.links }
+
+test "a workspace looks like the project, and is linked to the snapshot alone" {
+  snapshot = sample.take_snapshot()
+  var workspace = Workspace("shop")
+  workspace.prepare(snapshot, 1, none)
+  expect contents("scratch/run-1/shop") == contents("shop")
+  expect io.is_same_file("scratch/run-1/shop/src/a.c", "scratch/snapshot/src/a.c")
+  expect link_count("shop/src/a.c") == 1
+}
+
+test "an altered file is in one workspace, for one run" {
+  snapshot = sample.take_snapshot()
+  var first = Workspace("shop"), second = Workspace("shop")
+  first.prepare(snapshot, 1, none)
+  second.prepare(snapshot, 2, none)
+  first.clean(snapshot)
+  first.prepare(snapshot, 3, Source { path: "run", contents: "altered".bytes })
+  expect contents("scratch/run-3/shop")
+    == contents("shop").map(line => line.replace("755 run", "755 altered"))
+  expect contents("scratch/run-2/shop") == contents("shop")
+
+  first.clean(snapshot)
+  first.prepare(snapshot, 4, none)
+  expect contents("scratch/run-4/shop") == contents("shop")
+}
+
+// What a test may do to its own workspace, without writing to a linked file.
+type Mess =
+  | add_file
+  | add_locked_folder
+  | lock_folder
+  | remove_file
+  | replace_file
+  | rename_folder
+  | link_to_project
+  | write_beside
+  | remove_all
+
+fn make(mess: Mess, home: io.Folder) {
+  match mess {
+    :add_file => home.save("shop/src/a.o", "built")
+    :add_locked_folder => {
+      home.make_folders("shop/cache/deep/er")
+      for path in ["shop/cache/deep", "shop/cache"] {
+        file_details.set_metadata(home, path, mode: 0)
+      }
+    }
+    :lock_folder => file_details.set_metadata(home, "shop/data", mode: 0)
+    :remove_file => home.remove("shop/src/a.c")
+    :replace_file => home.save("shop/src/b.c", "replaced")
+    :rename_folder => home.rename("shop/src", "shop/empty")
+    :link_to_project => {
+      home.remove_tree("shop/src")
+      links.create(home, "shop/src", "/here/shop/src")
+    }
+    :write_beside => home.save("beside", "")
+    :remove_all => disk.remove(home, "shop")
+  }
+}
+
+test "nothing that one run leaves is there for the next" (messes: List<Mess>) {
+  snapshot = sample.take_snapshot()
+  original = contents("shop")
+  var workspace = Workspace("shop")
+  workspace.prepare(snapshot, 1, none)
+  for mess in messes {
+    make(mess, snapshot.scratch.subfolder("run-1")) catch _ {}  // An earlier one may be in its way.
+  }
+
+  workspace.clean(snapshot)
+  workspace.prepare(snapshot, 2, none)
+  expect contents("scratch/run-2/shop") == original and contents("shop") == original
+  expect io.list_names("scratch") == ["run-2", "snapshot"]
+  expect io.list_names("scratch/run-2") == ["shop", "shop.tmp"]
+}
+
+test "an altered file is newer than every other, even one from the future" {
+  tomorrow = system.FileTime.of(Clock.now() + 24h)
+  file_details.set_times("shop/src/b.c", tomorrow, tomorrow)
+  snapshot = sample.take_snapshot()
+  now = Clock.now().seconds()
+  expect snapshot.entries.all(entry => entry.modified.seconds < now)
+}
