@@ -1,0 +1,75 @@
+// How a run of the tests ended, and what that says about a mutant.
+
+pub type Ending = exited(Int) | killed(Int) | needs_terminal | timed_out
+
+// `output` is the end of what the tests printed, if that was kept.
+pub data Run { ending: Ending, time: Duration = 0s, output: Text = "" }
+
+pub type Verdict = caught | missed | timeout
+
+// The signal for a process that has used up its CPU time, and a shell's exit code for that.
+const out_of_cpu = 24
+const out_of_cpu_in_shell = 128 + out_of_cpu
+
+pub fn Run.has_passed(self) -> Bool { @ending is :exited(0) }
+
+fn Run.verdict(self) -> Verdict {
+  match @ending {
+    :exited(0) => :missed
+    :timed_out => :timeout
+    :killed(signal) if signal == out_of_cpu => :timeout
+    :exited(code) if code == out_of_cpu_in_shell => :timeout
+    :exited(_) | :killed(_) | :needs_terminal => :caught
+  }
+}
+
+// The unaltered project didn't pass.
+pub data CleanRunFailed { run: Run }
+
+pub fn check_clean(clean_runs: [Run]) {
+  claim succeeds == every run in clean_runs { run.ending == :exited(0) }
+
+  if clean_runs.first_where(run => not run.has_passed()) is some(run) {
+    fail CleanRunFailed { run }
+  }
+}
+
+// Returns a verdict for each of `mutant_runs`.
+pub fn judge(clean_runs: [Run], mutant_runs: [Run]) -> List<Verdict> {
+  require not clean_runs.is_empty()
+
+  // There are verdicts only if the unaltered project passed every time.
+  claim succeeds == every run in clean_runs { run.ending == :exited(0) }
+  claim if succeeds { result.size == mutant_runs.size }
+
+  // A mutant is missed exactly if the tests passed, and one that had to be stopped is a timeout.
+  claim if succeeds {
+    every i in 0..result.size {
+      (result[i] == :missed) == (mutant_runs[i].ending == :exited(0))
+    }
+  }
+
+  claim if succeeds {
+    every i in 0..result.size {
+      (result[i] == :timeout) == (mutant_runs[i].ending is :timed_out | :killed(24) | :exited(152))
+    }
+  }
+
+  check_clean(clean_runs)
+  mutant_runs.map(run => run.verdict())
+}
+
+pub type Factor = Int where it >= 1
+
+// Without this, a hiccup of the machine would stop tests that take milliseconds.
+const timeout_margin = 2s
+
+pub fn timeout(clean_runs: [Run], factor: Factor) -> Duration {
+  // A mutant that's less than 2 s slower than a clean run is never stopped.
+  claim every run in clean_runs {
+    if run.time <= 8760h { result >= run.time + 2s }
+  }
+
+  slowest = clean_runs.max_by(run => run.time)?.time else 0s
+  max(slowest, 0s) * factor + timeout_margin
+}
