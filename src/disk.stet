@@ -33,3 +33,7 @@ pub fn remove(scratch: io.Folder, path: Str) {
     scratch.remove_tree(path, durable: false)
   }
 }
+
+pub fn empty(scratch: io.Folder) {
+  for name in scratch.list_names() { remove(scratch, name) }
+}

@@ -1,19 +1,31 @@
 // linkmut PROJECT [OPTIONS] -- COMMAND...
 import cli
 import io
+import settings
+import sockets
+import tasks
+import unix { Process }
+import ./launcher { Launcher }
 import ./mutants
 import ./project
 import ./report
 import ./selection { Patterns, Selection }
+import ./session { Plan }
+import ./verdicts { CleanRunFailed }
 
 // Runs a project's tests on small deliberate bugs, and reports the ones that they miss.
 data Options {
-  project: cli.File,    // the project's folder, which is only read
+  project: cli.File,  // the project's folder, which is only read
   command: List<Text>,  // the test command, after --
-  mutate: List<Text>,   // mutate these files or folders, in place of the usual guess
-  skip: List<Text>,     // don't mutate these
+  list: Bool,  // only list the mutants
+  mutate: List<Text>,  // mutate these files or folders, in place of the usual guess
+  skip: List<Text>,  // don't mutate these
   exclude: List<Text>,  // don't even copy these
-}
+  jobs: Jobs?,  // how many runs at once, if not one for each CPU
+  timeout_factor: verdicts.Factor = 3,  // stop a run after N times the slowest clean one, plus 2s
+  memory: ByteLimit = "4G",  // the most memory for each process, or "unlimited"
+  file_size: ByteLimit = "1G",  // the largest file that the tests may write, or "unlimited"
+} where list or not command.is_empty(), "give the test command after --"
 
 Options is cli.Cli {
   project as "PROJECT"
@@ -21,18 +33,76 @@ Options is cli.Cli {
   mutate as "--mutate GLOB"
   skip as "--skip GLOB"
   exclude as "--exclude GLOB"
+  jobs as "-j --jobs"
+  memory as "--memory SIZE"
+  file_size as "--file-size SIZE"
 }
 
-fn list_mutants(options: Options) {
-  top = io.Folder.open_to_read(options.project.path())
-  entries = project.list(top, Patterns(options.exclude))
-  selection = Selection(options.mutate, options.skip, options.command)
-  sources = project.read_sources(top, entries, selection)
-  for mutant in mutants.find(sources) { Console.print(report.describe(mutant, sources)) }
+type Jobs = Int where it >= 1
+
+type ByteLimit = Text
+  where parse_limit(it) is not none, "has to be a size such as 512M, or unlimited"
+
+fn parse_limit(text: Str) -> Int? {
+  if text == "unlimited" { unix.unlimited } else { settings.SizeBase.binary.parse_size(text) }
+}
+
+const some_were_missed: u8 = 1
+const could_not_work: u8 = 2
+const tests_fail_unaltered: u8 = 3
+
+// How long stopping the tests and removing the workspaces may take, after a signal.
+const cleanup_time = 60s
+
+fn plan_of(options: Options) -> Plan {
+  Plan {
+    excluded: Patterns(options.exclude),
+    selection: Selection(options.mutate, options.skip, options.command),
+    launcher: Launcher {
+      command: options.command,
+      memory_limit: parse_limit(options.memory) else panic("it's a ByteLimit"),
+      file_size_limit: parse_limit(options.file_size) else panic("it's a ByteLimit"),
+    },
+    max_running: options.jobs else Process.cpu_count(),
+    timeout_factor: options.timeout_factor,
+  }
+}
+
+fn list_mutants(project_path: Path, plan: Plan) -> u8 {
+  top = io.Folder.open_to_read(project_path)
+  sources = project.read_sources(top, project.list(top, plan.excluded), plan.selection)
+  io.write_stdout(
+    mutants.find(sources).map(mutant => "{report.describe(mutant, sources)}\n").join("")
+  )
+  0
+}
+
+fn test_mutants(project_path: Path, plan: Plan) -> u8 {
+  // /tmp is often in memory, which is no place for copies of a large project.
+  scratch_place = settings.path("TMPDIR") else "/var/tmp"
+  findings = session.run(project_path, scratch_place, plan) catch CleanRunFailed(failure) {
+    io.print_error("linkmut: {report.clean_run_failure(failure)}")
+    return tests_fail_unaltered
+  }
+
+  io.write_stdout(report.findings(findings))
+  if findings.verdicts.has(:missed) { some_were_missed } else { 0 }
+}
+
+fn run(options: Options) -> u8 {
+  plan = plan_of(options)
+  path = options.project.path()
+  if options.list { list_mutants(path, plan) } else { test_mutants(path, plan) }
 }
 
 fn main() -> u8 {
   options = cli.read<Options>("linkmut") catch e { return cli.report(e) }
-  list_mutants(options) catch e { return io.report(2, "linkmut: {e}") }
-  0
+  (exit_code, received) = sockets.until_signal([:int, :term, :hup], cleanup_time, () => {
+    run(options) catch e {
+      if tasks.is_canceled() { could_not_work } else { io.report(could_not_work, "linkmut: {e}") }
+    }
+  })
+
+  if received is some(signal) { Signals.exit_with_signal(signal) }
+  exit_code
 }

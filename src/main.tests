@@ -13,7 +13,7 @@ fn with_project(scene: fn()) {
 
 test "the mutants are listed in order" with scenarios {
   with_project(() => {
-    expect run_command("shop") == CommandResult {
+    expect run_command("shop --list") == CommandResult {
       stdout: """
         lib/tax.py:1:10: `True` to `False`
         price.py:2:18: `<` to `<=`
@@ -22,14 +22,14 @@ test "the mutants are listed in order" with scenarios {
         """,
     }
 
-    expect run_command("shop --exclude lib").stdout.lines().size == 2
+    expect run_command("shop --list --exclude lib").stdout.lines().size == 2
   })
 }
 
 test "a missing project or a bad pattern is refused" with scenarios {
   with_project(() => {
-    expect run_command("nowhere")
+    expect run_command("nowhere -- check")
       == CommandResult { exit_code: 2, stderr: "linkmut: \"nowhere\": no such file or folder\n" }
-    expect run_command("shop --skip !a").exit_code == 2
+    expect run_command("shop --list --skip !a").exit_code == 2
   })
 }

@@ -113,3 +113,9 @@ pub fn Change.apply(self, contents: [u8]) -> List<u8> {
   altered.extend(contents[@to..])
   altered
 }
+
+// Returns the altered file.
+pub fn Mutant.apply(self, sources: [Source]) -> Source {
+  original = sources[@source]
+  Source { path: original.path, contents: @change.apply(original.contents) }
+}

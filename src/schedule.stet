@@ -3,10 +3,11 @@ import ./verdicts { Run }
 
 pub type State = waiting | running | done(Run)
 
-pub type Schedule { pub readonly states: List<State>, pub readonly max_running: Size }
+pub type Schedule { pub readonly states: List<State>, pub readonly max_running: Int }
   claim @states.count(state => state is :running) <= @max_running
 
-pub fn Schedule.new(jobs: Size, max_running: Size) -> Schedule {
+pub fn Schedule.new(jobs: Size, max_running: Int) -> Schedule {
+  require max_running >= 1
   claim result.max_running == max_running and result.states.size == jobs
   claim every state in result.states { state is :waiting }
 

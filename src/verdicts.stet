@@ -23,15 +23,14 @@ fn Run.verdict(self) -> Verdict {
   }
 }
 
-// The unaltered project didn't pass.
-pub data CleanRunFailed { run: Run }
+// The unaltered project didn't pass, after it had `passes` times.
+pub data CleanRunFailed { run: Run, passes: Size }
 
 pub fn check_clean(clean_runs: [Run]) {
   claim succeeds == every run in clean_runs { run.ending == :exited(0) }
 
-  if clean_runs.first_where(run => not run.has_passed()) is some(run) {
-    fail CleanRunFailed { run }
-  }
+  passes = clean_runs.find_where(run => not run.has_passed()) else return
+  fail CleanRunFailed { run: clean_runs[passes], passes }
 }
 
 // Returns a verdict for each of `mutant_runs`.
