@@ -6,6 +6,7 @@ import io
 import tasks
 import ./launcher { Launcher, Places }
 import ./mutants { Mutant, Source }
+import ./orphans { Orphans }
 import ./schedule { Schedule }
 import ./snapshot { Snapshot }
 import ./verdicts { Ending, Run }
@@ -29,6 +30,7 @@ pub type Runner {
   pub readonly sources: List<Source>,
   // The tests are sent no input, so they need no room to queue it.
   processes: Children<Size> = Children<Size>.new(0),
+  orphans: Orphans,
   active: Map<Size, Active> = Map(),
   idle: List<Workspace> = [],
   runs_started: Int = 0,
@@ -39,16 +41,21 @@ pub fn Runner.new(
   take snapshot: Snapshot,
   take sources: List<Source>,
 ) -> Runner {
-  Runner { setup, snapshot, sources }
+  Runner { setup, snapshot, sources, orphans: Orphans.adopt() }
 }
 
 // Returns a run for each job. The runs' output is kept only if they have no timeout, since a mutant
 // may print forever. No process is left running, whether or not this fails.
 pub fn Runner.run_all(edit self, jobs: [Job], timeout: Duration?) -> List<Run> {
   @run_until_done(jobs, timeout) catch e {
-    @processes.stop_all()
+    @stop_tests()
     fail e
   }
+}
+
+fn Runner.stop_tests(edit self) {
+  @processes.stop_all()
+  @orphans.kill_all()
 }
 
 fn Runner.run_until_done(edit self, jobs: [Job], timeout: Duration?) -> List<Run> {
@@ -92,6 +99,7 @@ fn Runner.absolute(self, path: Str) -> Text { "{@setup.scratch_path}/{path}" }
 
 fn Runner.finish(edit self, job: Size, status: exec.ExitStatus) -> Run {
   Active { workspace, started } = @active.swap_remove(job) else panic("the job was running")
+  if status is :killed(_) { @orphans.kill_all() }  // It may be the watcher that was killed.
   run = Run {
     ending: ending_of(status),
     time: Clock.monotonic() - started,
