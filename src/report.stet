@@ -2,7 +2,7 @@
 import printf
 import ./mutants { Mutant, Source }
 import ./session { Findings }
-import ./verdicts { CleanRunFailed }
+import ./verdicts { CleanRunFailed, Verdict }
 
 // One line, such as "calc.py:3:10: < to <=". The column counts bytes, from 1.
 pub fn describe(mutant: Mutant, sources: [Source]) -> Text {
@@ -18,16 +18,48 @@ fn line_start(contents: [u8], at: Size) -> Size {
   if contents[..at].find_last('\n') is some(newline) { newline + 1 } else { 0 }
 }
 
-pub fn findings(found: Findings) -> Text {
+// A minified file may be one long line, so only this many bytes on each side of a change are shown.
+const max_context = 60
+
+// Shows the changed line as it was, and as the mutant has it.
+fn difference(mutant: Mutant, sources: [Source]) -> Text {
+  contents = sources[mutant.source].contents
+  change = mutant.change
+  before = contents[line_start(contents, change.from)..change.from].trim_start()
+  after = contents[change.to..].cut('\n').0.trim_end()
+  start =
+    (if before.size > max_context { "..." } else { "" }) + printable(before.last_items(max_context))
+  end = printable(after.first_items(max_context))
+    + if after.size > max_context { "..." } else { "" }
+  "  - {start}{printable(contents[change.from..change.to])}{end}\n  + {start}{change.replacement}{end}\n"
+}
+
+fn printable(bytes: [u8]) -> Text {
+  printf.replace_control_chars(bytes.utf8_lossy().replace("\t", " "))
+}
+
+fn list_with_verdict(found: Findings, verdict: Verdict) -> Text {
   var text = ""
   for index, mutant in found.mutants {
-    verdict = found.verdicts[index]
-    if verdict is not :caught {
-      text.add("{verdict.name} {describe(mutant, found.sources)}\n")
-    }
+    if found.verdicts[index] != verdict { continue }
+    text.add(
+      "{verdict.name} {describe(mutant, found.sources)}\n{difference(mutant, found.sources)}\n"
+    )
   }
 
   text
+}
+
+fn summary(verdicts: [Verdict]) -> Text {
+  caught = verdicts.count(verdict => verdict is :caught)
+  missed = verdicts.count(verdict => verdict is :missed)
+  timeouts = verdicts.count(verdict => verdict is :timeout)
+  "{verdicts.size.with_noun("mutant", "mutants")}: {caught} caught, {missed} missed, {timeouts} timed out\n"
+}
+
+// What matters most comes last, where it's still on the screen.
+pub fn findings(found: Findings) -> Text {
+  list_with_verdict(found, :timeout) + list_with_verdict(found, :missed) + summary(found.verdicts)
 }
 
 pub fn clean_run_failure(failure: CleanRunFailed) -> Text {

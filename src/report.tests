@@ -1,0 +1,43 @@
+import ./mutants { Source }
+import ./session { Findings }
+import ./verdicts { CleanRunFailed, Run, Verdict }
+
+fn report_of(path: Str, text: Str, verdicts: List<Verdict>) -> Text {
+  sources: List<Source> = [Source { path, contents: text.bytes }]
+  findings(Findings { sources, mutants: mutants.find(sources), verdicts })
+}
+
+test "each missed change and each timeout is shown, and a caught one is only counted" {
+  expect report_of("a.c", "f();\r\n\twhile (i < n)\ti++;\r\n", [:missed, :caught, :timeout]) == """
+    timeout a.c:2:17: `++` to `--`
+      - while (i < n) i++;
+      + while (i < n) i--;
+
+    missed a.c:2:11: `<` to `<=`
+      - while (i < n) i++;
+      + while (i <= n) i++;
+
+    3 mutants: 1 caught, 1 missed, 1 timed out
+
+    """
+}
+
+test "a long line is shown only near the change" {
+  long = "a".repeat(1000)
+  short = "a".repeat(60)
+  expect report_of("a.c", "{long}=={long}", [:missed]).lines()[2] == "  + ...{short}!={short}..."
+}
+
+test "a name or a line can't forge the report, or control the terminal" {
+  report = report_of("a\nmissed b.c", "x++ \u{1b}[2J", [:missed])
+  expect report.lines().size == 5 and not report.contains("\u{1b}")
+}
+
+test "a failed clean run is shown with its output" {
+  run = Run { ending: :exited(2), output: "one\ntwo\n" }
+  expect clean_run_failure(CleanRunFailed { run, passes: 0 }) == """
+    the tests fail on the unaltered project (exit code 2), so no mutant can be judged
+      | one
+      | two
+    """
+}
