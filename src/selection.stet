@@ -34,8 +34,9 @@ pub type Selection { chosen: Patterns?, skipped: Patterns, command_words: List<T
 // With no `mutate` patterns, it guesses which files are the project's own source.
 pub fn Selection.new(mutate: [Text], skip: [Text], command: [Text]) -> Selection {
   if mutate.is_empty() {
-    command_words =
-      command.flat_map(argument => argument.words().map(word => copy word.trim_prefix("./")))
+    // The command's own script is a test, as in `./check.sh` or `sh check.sh`. Files that it names
+    // later may well be the source, as in `python3 -m doctest calc.py`.
+    command_words = command.first_items(2).map(word => copy word.trim_prefix("./"))
     Selection { chosen: none, skipped: Patterns(skip + not_worth_mutating), command_words }
   } else {
     Selection { chosen: Patterns(mutate), skipped: Patterns(skip), command_words: [] }

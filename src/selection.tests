@@ -14,7 +14,7 @@ const paths: List<Text> = [
 fn selected(selection: Selection) -> List<Text> { paths.filter(path => selection.mutates(path)) }
 
 test "by default, only the project's own source is mutated" {
-  expect selected(Selection([], [], ["sh", "-c", "make && ./check.sh"]))
+  expect selected(Selection([], [], ["sh", "./check.sh", "calc.py"]))
     == ["calc.py", "src/contest.c", "src/build/plan.go"]
 }
 
