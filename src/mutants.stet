@@ -11,6 +11,9 @@ pub data Change { from: Size, to: Size, line: Size, replacement: Text } where fr
 // One change to one of a list of sources.
 pub data Mutant { source: Size, change: Change }
 
+// What a run tests: a mutant, or with none the unaltered project.
+pub type Job = Mutant?
+
 // A comparison is both moved by one and flipped.
 table replacements_of_word(word: Str) -> Str {
   "-lt"   => "-le -gt"

@@ -1,5 +1,6 @@
 // The words of the report. Names and code come from the project, so they're made safe to print.
 import printf
+import ./leaks { Leak }
 import ./mutants { Mutant, Source }
 import ./session { Findings }
 import ./verdicts { CleanRunFailed, Verdict }
@@ -57,9 +58,28 @@ fn summary(verdicts: [Verdict]) -> Text {
   "{verdicts.size.with_noun("mutant", "mutants")}: {caught} caught, {missed} missed, {timeouts} timed out\n"
 }
 
+// A build may rewrite thousands of files at once.
+const max_files_shown = 10
+
+fn describe_leak(leak: Leak) -> Text {
+  var text = ""
+  for file in leak.damaged.entry_list().first_items(max_files_shown) {
+    text.add("leak {printf.replace_control_chars(file.key)} {file.value.description}\n")
+  }
+
+  if leak.damaged.size > max_files_shown {
+    text.add("  and {leak.damaged.size - max_files_shown} more\n")
+  }
+
+  text + "  repeated {leak.suspects.size.with_noun("run", "runs")} with real copies\n\n"
+}
+
 // What matters most comes last, where it's still on the screen.
 pub fn findings(found: Findings) -> Text {
-  list_with_verdict(found, :timeout) + list_with_verdict(found, :missed) + summary(found.verdicts)
+  found.leaks.map(describe_leak).join("")
+    + list_with_verdict(found, :timeout)
+    + list_with_verdict(found, :missed)
+    + summary(found.verdicts)
 }
 
 pub fn clean_run_failure(failure: CleanRunFailed) -> Text {

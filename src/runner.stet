@@ -5,15 +5,14 @@ import exec
 import io
 import tasks
 import ./launcher { Launcher, Places }
-import ./mutants { Mutant, Source }
+import ./leaks { Leak }
+import ./mutants { Job, Source }
 import ./orphans { Orphans }
 import ./schedule { Schedule }
 import ./snapshot { Snapshot }
+import ./stamps { Damage }
 import ./verdicts { Ending, Run }
 import ./workspace { Workspace }
-
-// What a run tests: a mutant, or with none the unaltered project.
-pub type Job = Mutant?
 
 pub data Setup {
   project_name: Text,
@@ -22,7 +21,7 @@ pub data Setup {
   max_running: Int,
 }
 
-type Active { workspace: Workspace, started: MonotonicTime }
+type Active { workspace: Workspace, started: MonotonicTime, has_log: Bool }
 
 pub type Runner {
   setup: Setup,
@@ -34,6 +33,7 @@ pub type Runner {
   active: Map<Size, Active> = Map(),
   idle: List<Workspace> = [],
   runs_started: Int = 0,
+  pub readonly leaks: List<Leak> = [],
 }
 
 pub fn Runner.new(
@@ -66,7 +66,7 @@ fn Runner.run_until_done(edit self, jobs: [Job], timeout: Duration?) -> List<Run
     @processes.wait()
     if tasks.is_canceled() { fail error.other("interrupted") }
     while @processes.next() is some(event) {
-      if event is :exited(job, result) { schedule.accept(job, @finish(job, result.status)) }
+      if event is :exited(job, result) { @finish(edit schedule, jobs, job, result.status) }
     }
   }
 }
@@ -77,10 +77,15 @@ fn Runner.start_waiting(edit self, edit schedule: Schedule, jobs: [Job], timeout
   while schedule.start_next() is some(job) {
     var workspace = @idle.pop() else Workspace(@setup.project_name)
     @runs_started += 1
-    workspace.prepare(@snapshot, @runs_started, jobs[job].map(mutant => mutant.apply(@sources)))
+    workspace.prepare(
+      edit @snapshot,
+      @runs_started,
+      jobs[job].map(mutant => mutant.apply(@sources)),
+    )
     ready.push((job, workspace))
   }
 
+  if not ready.is_empty() { stamps.wait_for_tick(@snapshot.scratch) }
   for (job, workspace) in take ready {
     places = Places {
       workspace: @absolute(workspace.top()),
@@ -88,7 +93,7 @@ fn Runner.start_waiting(edit self, edit schedule: Schedule, jobs: [Job], timeout
       log: if timeout is none { @absolute(workspace.log()) } else { none },
     }
 
-    @active[job] = Active { workspace, started: Clock.monotonic() }
+    @active[job] = Active { workspace, started: Clock.monotonic(), has_log: places.log is not none }
     if not @processes.add(job, @setup.launcher.start(places, timeout), timeout else forever) {
       panic("the schedule never starts a job that's running")
     }
@@ -97,19 +102,44 @@ fn Runner.start_waiting(edit self, edit schedule: Schedule, jobs: [Job], timeout
 
 fn Runner.absolute(self, path: Str) -> Text { "{@setup.scratch_path}/{path}" }
 
-fn Runner.finish(edit self, job: Size, status: exec.ExitStatus) -> Run {
-  Active { workspace, started } = @active.swap_remove(job) else panic("the job was running")
+// Keeps a run that has ended, unless anything has damaged the snapshot by now.
+fn Runner.finish(
+  edit self,
+  edit schedule: Schedule,
+  jobs: [Job],
+  job: Size,
+  status: exec.ExitStatus,
+) {
   if status is :killed(_) { @orphans.kill_all() }  // It may be the watcher that was killed.
-  run = Run {
-    ending: ending_of(status),
-    time: Clock.monotonic() - started,
-    output: end_of_log(@snapshot.scratch, workspace.log()),
-  }
+  var active = @active.swap_remove(job) else panic("the job was running")
+  time = Clock.monotonic() - active.started
+  output = if active.has_log { end_of_log(@snapshot.scratch, active.workspace.log()) } else { "" }
 
-  var cleaned = workspace
-  cleaned.clean(@snapshot)
-  @idle.push(cleaned)
-  run
+  // Cleaning comes first, because removing a link that the run moved counts as its damage.
+  active.workspace.clean(@snapshot)
+  @idle.push(active.workspace)
+  damaged = @snapshot.find_damage()
+  if damaged.is_empty() {
+    schedule.accept(job, Run { ending: ending_of(status), time, output })
+  } else {
+    @repair(damaged, schedule.throw_out_running().map(thrown_out => jobs[thrown_out]))
+  }
+}
+
+// Stops the runs that are under way, restores the snapshot, and starts again with new workspaces.
+fn Runner.repair(edit self, take damaged: Map<Text, Damage>, take suspects: List<Job>) {
+  @stop_tests()
+
+  // They may have done more.
+  for path, damage in @snapshot.find_damage() { damaged[path] = damage }
+
+  for _, active in @active { active.workspace.remove(@snapshot) }
+  for workspace in @idle { workspace.remove(@snapshot) }
+  @active.clear()
+  @idle.clear()
+
+  @snapshot.repair(damaged)
+  @leaks.push(Leak { damaged, suspects })
 }
 
 // A command that couldn't start says nothing about a mutant, so that ends the session.

@@ -41,6 +41,24 @@ pub fn Schedule.accept(edit self, job: Size, run: Run) {
   @states[job] = :done(run)
 }
 
+// Puts the running jobs back to wait, and returns them.
+pub fn Schedule.throw_out_running(edit self) -> List<Size> {
+  claim @states.size == old @states.size
+  claim every job in 0..@states.size {
+    @states[job] == if (old @states)[job] is :running { :waiting } else { (old @states)[job] }
+  }
+
+  var thrown_out = List<Size>()
+  for job in 0..@states.size {
+    if @states[job] is :running {
+      @states[job] = :waiting
+      thrown_out.push(job)
+    }
+  }
+
+  thrown_out
+}
+
 // Returns each job's run, once all are done.
 pub fn Schedule.results(self) -> List<Run>? {
   claim (result is not none) == @states.all(state => state is :done(_))

@@ -11,3 +11,11 @@ test "jobs start in order as there's room, and their results keep that order" {
   schedule.accept(0, exit(10))
   expect schedule.start_next() is none and schedule.results() == [exit(10), exit(11), exit(12)]
 }
+
+test "the jobs that are thrown out run again, and the finished ones don't" {
+  var schedule = Schedule(4, 3)
+  for _ in 0..3 { _ = schedule.start_next() }
+  schedule.accept(1, exit(0))
+  expect schedule.throw_out_running() == [0, 2]
+  expect schedule.start_next() == 0 and schedule.start_next() == 2 and schedule.start_next() == 3
+}

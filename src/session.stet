@@ -5,9 +5,10 @@ import io
 import ./disk
 import ./launcher { Launcher }
 import ./links
-import ./mutants { Mutant, Source }
+import ./leaks { Leak }
+import ./mutants { Job, Mutant, Source }
 import ./project
-import ./runner { Job, Runner, Setup }
+import ./runner { Runner, Setup }
 import ./selection { Patterns, Selection }
 import ./snapshot { Snapshot }
 import ./verdicts { Verdict }
@@ -21,7 +22,12 @@ pub data Plan {
 }
 
 // There's a verdict for each mutant.
-pub data Findings { sources: List<Source>, mutants: List<Mutant>, verdicts: List<Verdict> }
+pub data Findings {
+  sources: List<Source>,
+  mutants: List<Mutant>,
+  verdicts: List<Verdict>,
+  leaks: List<Leak> = [],
+}
 
 // Works in a private folder inside `scratch_place`, and removes that however the session ends.
 pub fn run(project_path: Path, scratch_place: Path, plan: Plan) -> Findings {
@@ -81,5 +87,10 @@ fn test_snapshot(take snapshot: Snapshot, setup: Setup, plan: Plan) -> Findings 
   // If a mutant broke something outside its workspace, such as a database, later ones failed for
   // that reason alone.
   clean_runs += runner.run_all([none], timeout)
-  Findings { sources, mutants: found, verdicts: verdicts.judge(clean_runs, mutant_runs) }
+  Findings {
+    sources,
+    mutants: found,
+    verdicts: verdicts.judge(clean_runs, mutant_runs),
+    leaks: runner.leaks,
+  }
 }

@@ -1,20 +1,29 @@
-// The one private copy of the project that every workspace is linked to.
+// The one private copy of the project that every workspace is linked to. A test that changes a
+// linked file changes the snapshot, so a second copy, the reserve, is kept to repair it from. The
+// project itself won't do for that, since the engineer may be editing it.
+import error
 import file_details
 import io
 import system
 import tasks
 import ./disk
 import ./project { Entry }
+import ./stamps { Damage, Stamp }
 
 pub type Snapshot {
-  // The private folder that holds the snapshot and the workspaces.
+  // The private folder that holds the snapshot, the reserve and the workspaces.
   pub readonly scratch: io.Folder,
   pub readonly entries: List<Entry>,
   folders: Set<Text>,
-  inodes: Map<Text, Int>,
+  // What each file's stamp is, unless a test has touched it.
+  expected: Map<Text, Stamp> = Map(),
+  reserve_stamps: Map<Text, Stamp> = Map(),
+  // The files that have leaked. Each workspace gets a real copy of these.
+  pub readonly unshared: Set<Text> = Set(),
 }
 
 fn in_snapshot(path: Str) -> Text { project.join("snapshot", path) }
+fn in_reserve(path: Str) -> Text { project.join("reserve", path) }
 
 // Copies the project's files. They're never linked to, since even that would change them.
 pub fn Snapshot.create(
@@ -30,15 +39,19 @@ pub fn Snapshot.create(
     if entry.modified > now { entry.modified = now }
   }
 
-  var inodes = Map<Text, Int>()
+  var folders = Set<Text>(), reserve_stamps = Map<Text, Stamp>()
   for entry in entries {
     if not tasks.yield_now() { fail top.error(entry.path, :canceled) }
-    to = in_snapshot(entry.path)
     match entry.kind {
-      :folder => disk.make_folder(scratch, to)
+      :folder => {
+        folders.add(entry.path)
+        disk.make_folder(scratch, in_reserve(entry.path))
+        disk.make_folder(scratch, in_snapshot(entry.path))
+      }
       :file => {
-        disk.copy_file(top.open(entry.path), scratch, to, entry)
-        inodes[entry.path] = scratch.open(to).stat().inode
+        disk.copy_file(top.open(entry.path), scratch, in_reserve(entry.path), entry)
+        reserve_stamps[entry.path] = stamps.read_existing(scratch, in_reserve(entry.path))
+        copy_from_reserve(scratch, entry)
       }
       :link(_) => {}  // Each workspace makes its own.
     }
@@ -48,20 +61,84 @@ pub fn Snapshot.create(
     _ = tasks.sleep(max(newest.modified.moment() + 1.1s - Clock.now(), 0s))
   }
 
-  folders = Set.of(entries.filter(entry => entry.kind is :folder).map(entry => entry.path))
-  Snapshot { scratch, entries, folders, inodes }
+  var snapshot = Snapshot { scratch, entries, folders, reserve_stamps }
+  snapshot.record_stamps()
+  snapshot
+}
+
+fn copy_from_reserve(scratch: io.Folder, entry: Entry) {
+  disk.copy_file(scratch.open(in_reserve(entry.path)), scratch, in_snapshot(entry.path), entry)
+}
+
+fn Snapshot.record_stamps(edit self) {
+  for entry in @entries {
+    if entry.kind is :file {
+      @expected[entry.path] = stamps.read_existing(@scratch, in_snapshot(entry.path))
+    }
+  }
 }
 
 pub fn Snapshot.files(self) -> io.Folder { @scratch.subfolder(in_snapshot("")) }
 
 pub fn Snapshot.has_folder(self, path: Str) -> Bool { @folders.has(path) }
 
-// Whether a workspace's file at `path` is a link to the snapshot's.
+// Whether a workspace's file at `path` is a link to the snapshot's, as it should be.
 pub fn Snapshot.shares(self, path: Str, found: system.Stat) -> Bool {
-  found.kind is :file and @inodes.get(path) == found.inode
+  found.kind is :file and @expected.get(path)?.inode == found.inode and not @unshared.has(path)
 }
 
-// Gives a workspace the file at `path`. `to` starts at the scratch folder.
-pub fn Snapshot.link(self, path: Str, to: Str) {
-  file_details.make_hard_link_in(@scratch, in_snapshot(path), to)
+// Gives a workspace the file at `path`. `place` starts at the scratch folder.
+pub fn Snapshot.link(edit self, path: Str, place: Str) {
+  before = stamps.read(@scratch, in_snapshot(path))
+  file_details.make_hard_link_in(@scratch, in_snapshot(path), place)
+  @allow_for_relinking(path, before)
+}
+
+// Undoes `link`.
+pub fn Snapshot.unlink(edit self, path: Str, place: Str) {
+  before = stamps.read(@scratch, in_snapshot(path))
+  @scratch.remove(place, durable: false)
+  @allow_for_relinking(path, before)
+}
+
+fn Snapshot.allow_for_relinking(edit self, path: Str, before: Stamp?) {
+  after = stamps.read(@scratch, in_snapshot(path))
+  edit expected = @expected.get(path) else panic("only the snapshot's files are linked")
+  expected = expected.after_relinking(before, after)
+}
+
+pub fn Snapshot.copy_to(self, entry: Entry, place: Str) {
+  disk.copy_file(@scratch.open(in_snapshot(entry.path)), @scratch, place, entry)
+}
+
+// Returns the files that have been touched since the last repair.
+pub fn Snapshot.find_damage(self) -> Map<Text, Damage> {
+  var damaged = Map<Text, Damage>()
+  for path, stamp in @expected {
+    if stamp.damage(stamps.read(@scratch, in_snapshot(path))) is some(damage) {
+      damaged[path] = damage
+    }
+  }
+
+  damaged
+}
+
+// Restores the damaged files, and stops sharing them. No test may be running, and the workspaces
+// have to be gone. A file can leak only once, so the runs can't be repeated forever.
+pub fn Snapshot.repair(edit self, damaged: Map<Text, Damage>) {
+  for entry in @entries {
+    if not damaged.has(entry.path) { continue }
+    is_reserve_intact =
+      stamps.read(@scratch, in_reserve(entry.path)) == @reserve_stamps.get(entry.path)
+    if not is_reserve_intact or not @unshared.add(entry.path) {
+      fail error.other(
+        "the tests reach outside their workspace, and damage the snapshot of {entry.path}"
+      )
+    }
+
+    disk.remove(@scratch, in_snapshot(entry.path))
+    copy_from_reserve(@scratch, entry)
+  }
+
+  @record_stamps()
 }

@@ -27,22 +27,23 @@ pub fn Workspace.log(self) -> Text { "{@top()}.log" }
 fn Workspace.place_of(self, path: Str) -> Text { project.join(@top(), path) }
 
 // Fills a new or cleaned workspace, with `altered` in place of the file that has its path.
-pub fn Workspace.prepare(edit self, snapshot: Snapshot, run_number: Int, altered: Source?) {
-  scratch = snapshot.scratch
+pub fn Workspace.prepare(edit self, edit snapshot: Snapshot, run_number: Int, altered: Source?) {
   old_home = @home()
   @run_number = run_number
-  if not @present.is_empty() { scratch.rename(old_home, @home(), durable: false) }
-  disk.make_folder(scratch, @temp_folder())
+  if not @present.is_empty() { snapshot.scratch.rename(old_home, @home(), durable: false) }
+  disk.make_folder(snapshot.scratch, @temp_folder())
 
-  for entry in snapshot.entries {
+  for index in 0..snapshot.entries.size {
+    entry = snapshot.entries[index]
     if altered is some(source) and source.path == entry.path {
-      @swap_in(snapshot, source, entry.mode)
+      @swap_in(edit snapshot, source, entry.mode)
     } else if not @present.has(entry.path) {
       place = @place_of(entry.path)
       match entry.kind {
-        :folder => disk.make_folder(scratch, place)
+        :folder => disk.make_folder(snapshot.scratch, place)
+        :file if snapshot.unshared.has(entry.path) => snapshot.copy_to(entry, place)
         :file => snapshot.link(entry.path, place)
-        :link(target) => links.create(scratch, place, target)
+        :link(target) => links.create(snapshot.scratch, place, target)
       }
     }
   }
@@ -51,7 +52,7 @@ pub fn Workspace.prepare(edit self, snapshot: Snapshot, run_number: Int, altered
   for entry in snapshot.entries {
     if entry.kind is not :folder { continue }
     file_details.set_metadata(
-      scratch,
+      snapshot.scratch,
       @place_of(entry.path),
       mode: entry.mode,
       modified: entry.modified,
@@ -60,9 +61,9 @@ pub fn Workspace.prepare(edit self, snapshot: Snapshot, run_number: Int, altered
 }
 
 // The altered file has to be a new one. Writing to the link would alter every workspace.
-fn Workspace.swap_in(self, snapshot: Snapshot, altered: Source, mode: project.Mode) {
+fn Workspace.swap_in(self, edit snapshot: Snapshot, altered: Source, mode: project.Mode) {
   place = @place_of(altered.path)
-  if @present.has(altered.path) { snapshot.scratch.remove(place, durable: false) }
+  if @present.has(altered.path) { snapshot.unlink(altered.path, place) }
   file = snapshot.scratch.create_new(place, replacing: none)
   file.add(altered.contents)
   file_details.set_metadata(file, mode: mode)
@@ -105,7 +106,4 @@ fn Workspace.open_home(self, snapshot: Snapshot) -> Bool {
   file_details.metadata_in(scratch, @top())?.kind == :folder
 }
 
-pub fn Workspace.remove(edit self, snapshot: Snapshot) {
-  disk.remove(snapshot.scratch, @home())
-  @present.clear()
-}
+pub fn Workspace.remove(self, snapshot: Snapshot) { disk.remove(snapshot.scratch, @home()) }

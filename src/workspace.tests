@@ -10,28 +10,29 @@ with Fs, Disk, FileInfo, FileControl = sample.disk()
 fn link_count(path: Path) -> Int? { file_details.metadata(path, follow: false)?.links }
 
 test "a workspace looks like the project, and is linked to the snapshot alone" {
-  snapshot = sample.take_snapshot()
+  var snapshot = sample.take_snapshot()
   var workspace = Workspace("shop")
-  workspace.prepare(snapshot, 1, none)
+  workspace.prepare(edit snapshot, 1, none)
   expect contents("scratch/run-1/shop") == contents("shop")
   expect io.is_same_file("scratch/run-1/shop/src/a.c", "scratch/snapshot/src/a.c")
   expect link_count("shop/src/a.c") == 1
 }
 
 test "an altered file is in one workspace, for one run" {
-  snapshot = sample.take_snapshot()
+  var snapshot = sample.take_snapshot()
   var first = Workspace("shop"), second = Workspace("shop")
-  first.prepare(snapshot, 1, none)
-  second.prepare(snapshot, 2, none)
+  first.prepare(edit snapshot, 1, none)
+  second.prepare(edit snapshot, 2, none)
   first.clean(snapshot)
-  first.prepare(snapshot, 3, Source { path: "run", contents: "altered".bytes })
+  first.prepare(edit snapshot, 3, Source { path: "run", contents: "altered".bytes })
   expect contents("scratch/run-3/shop")
     == contents("shop").map(line => line.replace("755 run", "755 altered"))
   expect contents("scratch/run-2/shop") == contents("shop")
 
   first.clean(snapshot)
-  first.prepare(snapshot, 4, none)
+  first.prepare(edit snapshot, 4, none)
   expect contents("scratch/run-4/shop") == contents("shop")
+  expect snapshot.find_damage().is_empty()
 }
 
 // What a test may do to its own workspace, without writing to a linked file.
@@ -69,18 +70,18 @@ fn make(mess: Mess, home: io.Folder) {
 }
 
 test "nothing that one run leaves is there for the next" (messes: List<Mess>) {
-  snapshot = sample.take_snapshot()
+  var snapshot = sample.take_snapshot()
   original = contents("shop")
   var workspace = Workspace("shop")
-  workspace.prepare(snapshot, 1, none)
+  workspace.prepare(edit snapshot, 1, none)
   for mess in messes {
     make(mess, snapshot.scratch.subfolder("run-1")) catch _ {}  // An earlier one may be in its way.
   }
 
   workspace.clean(snapshot)
-  workspace.prepare(snapshot, 2, none)
+  workspace.prepare(edit snapshot, 2, none)
   expect contents("scratch/run-2/shop") == original and contents("shop") == original
-  expect io.list_names("scratch") == ["run-2", "snapshot"]
+  expect io.list_names("scratch") == ["reserve", "run-2", "snapshot"]
   expect io.list_names("scratch/run-2") == ["shop", "shop.tmp"]
 }
 

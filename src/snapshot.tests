@@ -1,0 +1,92 @@
+import error
+import file_details
+import io
+import ./mutants { Source }
+import ./sample { contents }
+import ./stamps { Damage }
+import ./workspace { Workspace }
+
+with Fs, Disk, FileInfo, FileControl = sample.disk()
+
+const linked: Text = "run-1/shop/src/a.c"
+
+fn start_run(edit snapshot: Snapshot, number: Int) -> Workspace {
+  var workspace = Workspace("shop")
+  workspace.prepare(edit snapshot, number, none)
+  stamps.wait_for_tick(snapshot.scratch)
+  workspace
+}
+
+fn scribble(scratch: io.Folder, path: Str) { scratch.open_to_write(path).write_at(0, "X") }
+
+table Harm        | damage: Damage {
+  write           | :written
+  chmod           | :mode
+  chmod_and_back  | :touched
+  write_same_time | :touched
+  write_elsewhere | :written
+}
+
+fn inflict(harm: Harm, scratch: io.Folder) {
+  before = stamps.read_existing(scratch, linked)
+  match harm {
+    :write => scribble(scratch, linked)
+    :chmod => file_details.set_metadata(scratch, linked, mode: 0)
+    :chmod_and_back => for mode in [0, before.mode] {
+      file_details.set_metadata(scratch, linked, mode: mode)
+    }
+    :write_same_time => {
+      scribble(scratch, linked)
+      file_details.set_metadata(scratch, linked, modified: before.modified)
+    }
+    :write_elsewhere => {
+      scratch.rename(linked, "elsewhere")
+      scribble(scratch, "elsewhere")
+    }
+  }
+}
+
+test "a leak is found and repaired, and that file can't leak again" {
+  var snapshot = sample.take_snapshot()
+  first = start_run(edit snapshot, 1)
+  harm = each(Harm.all)
+  inflict(harm, snapshot.scratch)
+
+  // Linking and unlinking the damaged file for another run mustn't hide the damage.
+  var second = start_run(edit snapshot, 2)
+  second.clean(snapshot)
+  second.prepare(edit snapshot, 3, Source { path: "src/a.c", contents: [] })
+  damaged = snapshot.find_damage()
+  expect damaged == Map.of_pairs([(copy "src/a.c", harm.damage)])
+
+  first.remove(snapshot)
+  second.remove(snapshot)
+  snapshot.repair(damaged)
+  _ = start_run(edit snapshot, 1)
+  expect contents("scratch/run-1/shop") == contents("shop")
+  expect io.is_same_file("scratch/run-1/shop/src/b.c", "scratch/snapshot/src/b.c")
+  inflict(harm, snapshot.scratch)
+  expect snapshot.find_damage().is_empty()
+}
+
+test "a repair restores the snapshot, and not what the engineer has edited since" {
+  var snapshot = sample.take_snapshot()
+  io.save("shop/src/a.c", "edited")
+  scribble(snapshot.scratch, "snapshot/src/a.c")
+  snapshot.repair(snapshot.find_damage())
+  expect io.read_text("scratch/snapshot/src/a.c") == "src/a.c"
+}
+
+test "damage that a real copy can't stop ends the session" {
+  var snapshot = sample.take_snapshot()
+  scribble(snapshot.scratch, "snapshot/run")
+  snapshot.repair(snapshot.find_damage())
+  scribble(snapshot.scratch, "snapshot/run")
+  expect snapshot.repair(snapshot.find_damage()) fails error.Error { .. }
+}
+
+test "a damaged reserve is never used" {
+  var snapshot = sample.take_snapshot()
+  for path in ["snapshot/run", "reserve/run"] { scribble(snapshot.scratch, path) }
+  expect snapshot.repair(snapshot.find_damage()) fails error.Error { .. }
+}

@@ -1,0 +1,53 @@
+#!/bin/sh
+# Writes that leak between workspaces never change a verdict.
+set -eu
+. "$(dirname "$0")/helpers.sh"
+make_shop
+
+# Files are linked until they leak.
+linkmut 1 shop -j 2 -- sh -c "$(shop_test '[ "$(stat -c %h price)" -ge 2 ] || exit 1')"
+! grep -q '^leak' out || fail "nothing leaked"
+
+# Each run passes only if no other has written to the file.
+linkmut 1 shop -j 4 -- sh -c "$(shop_test '[ "$(wc -l < price)" = 1 ] || exit 1; echo >> price')"
+expect_shop_verdicts
+expect_text out 'leak price was written to'
+
+# leak_while_others_read HARM REPAIR CHECK: the last mutant does HARM and then REPAIR. The other
+# three fail if CHECK does in between, and so would seem to be caught. None ends before the REPAIR.
+leak_while_others_read() {
+  rm -rf marks
+  mkdir marks
+  linkmut 1 shop -j 4 -- sh -c "$(shop_test "
+    await() { until [ \$(ls '$HERE/marks' | grep -c \$1) -ge \$2 ]; do sleep 0.01; done; }
+    mark() { touch '$HERE/marks/'\$1\$\$; }
+    if cmp -s rules.sh '$HERE/shop/rules.sh'; then :
+    elif is_sold 0; then $1; mark harmed; await checked 3; $2; mark mended
+    else await harmed 1; $3; code=\$?; mark checked; await mended 1; [ \$code = 0 ] || exit 1
+    fi")"
+  expect_shop_verdicts
+  expect_text out 'repeated 4 runs'
+}
+
+leak_while_others_read 'echo 5 >> price' 'echo 5 > price' '[ "$(cat price)" = 5 ]'
+expect_text out 'leak price was written to'
+
+leak_while_others_read 'chmod +x price' : '[ ! -x price ]'
+expect_text out 'leak price had its mode changed'
+
+# These leave the file's bytes, mode and time as they were.
+leak_while_others_read 'chmod +x price' 'chmod -x price' '[ ! -x price ]'
+leak_while_others_read 'cp -p price saved; echo 6 > price' 'cp -p saved price' '[ "$(cat price)" = 5 ]'
+expect_text out 'changed and put back'
+
+# A leak can keep the next run from starting at all.
+printf '#!/bin/sh\n%s\n' "$(shop_test 'is_cheap 10 && chmod -x check; sleep 0.2')" > shop/check
+chmod +x shop/check
+linkmut 1 shop -j 2 -- ./check
+expect_shop_verdicts
+
+linkmut 1 shop -j 2 -- sh -c "$(shop_test 'is_free 0 || rm -rf "$(dirname "$PWD")"')"
+expect_shop_verdicts
+
+linkmut 2 shop -- sh -c 'echo >> ../../snapshot/price'
+expect_text err 'reach outside their workspace'
