@@ -1,7 +1,7 @@
 // The words of the report. Names and code come from the project, so they're made safe to print.
 import printf
 import ./leaks { Leak }
-import ./mutants { Mutant, Source }
+import ./mutants { Job, Mutant, Source }
 import ./session { Findings }
 import ./verdicts { CleanRunFailed, Verdict }
 
@@ -58,25 +58,43 @@ fn summary(verdicts: [Verdict]) -> Text {
   "{verdicts.size.with_noun("mutant", "mutants")}: {caught} caught, {missed} missed, {timeouts} timed out\n"
 }
 
-// A build may rewrite thousands of files at once.
-const max_files_shown = 10
+// A build may rewrite thousands of files at once, and every mutant may be a suspect.
+const max_shown = 10
 
-fn describe_leak(leak: Leak) -> Text {
+fn and_more(count: Size) -> Text {
+  if count > max_shown { "  and {count - max_shown} more\n" } else { "" }
+}
+
+fn list_jobs(prefix: Str, jobs: [Job], sources: [Source]) -> Text {
   var text = ""
-  for file in leak.damaged.entry_list().first_items(max_files_shown) {
+  for job in jobs.first_items(max_shown) {
+    name = if job is some(mutant) { describe(mutant, sources) } else { "the unaltered project" }
+    text.add("  {prefix} {name}\n")
+  }
+
+  text + and_more(jobs.size)
+}
+
+fn describe_leak(leak: Leak, sources: [Source]) -> Text {
+  var text = ""
+  for file in leak.damaged.entry_list().first_items(max_shown) {
     text.add("leak {printf.replace_control_chars(file.key)} {file.value.description}\n")
+    if leak.sources.get(file.key) is some(jobs) {
+      text.add(list_jobs("by the tests of", jobs, sources))
+    } else {
+      var suspects = copy leak.suspects
+      suspects.dedup()
+      text.add(list_jobs("just once, perhaps by the tests of", suspects, sources))
+    }
   }
 
-  if leak.damaged.size > max_files_shown {
-    text.add("  and {leak.damaged.size - max_files_shown} more\n")
-  }
-
-  text + "  repeated {leak.suspects.size.with_noun("run", "runs")} with real copies\n\n"
+  runs = leak.suspects.size.with_noun("run", "runs")
+  text + and_more(leak.damaged.size) + "  repeated {runs} with real copies\n\n"
 }
 
 // What matters most comes last, where it's still on the screen.
 pub fn findings(found: Findings) -> Text {
-  found.leaks.map(describe_leak).join("")
+  found.leaks.map(leak => describe_leak(leak, found.sources)).join("")
     + list_with_verdict(found, :timeout)
     + list_with_verdict(found, :missed)
     + summary(found.verdicts)

@@ -1,5 +1,7 @@
+import ./leaks { Leak }
 import ./mutants { Source }
 import ./session { Findings }
+import ./stamps { Damage }
 import ./verdicts { CleanRunFailed, Run, Verdict }
 
 fn report_of(path: Str, text: Str, verdicts: List<Verdict>) -> Text {
@@ -39,5 +41,24 @@ test "a failed clean run is shown with its output" {
     the tests fail on the unaltered project (exit code 2), so no mutant can be judged
       | one
       | two
+    """
+}
+
+test "a leak is shown with the suspect that did it again, or else with all of them" {
+  sources: List<Source> = [Source { path: "a.c", contents: "a++; b--; c++".bytes }]
+  found = mutants.find(sources)
+  damaged = Map.of_pairs([(copy "log", Damage.written), (copy "run", Damage.mode)])
+  var leak = Leak { damaged, suspects: [found[0], found[1]] }
+  leak.trace_to(found[1], ["log", "other"])
+  leak.trace_to(found[2], ["log", "run"])
+  expect describe_leak(leak, sources) == """
+    leak log was written to
+      by the tests of a.c:1:7: `--` to `++`
+    leak run had its mode changed
+      just once, perhaps by the tests of a.c:1:2: `++` to `--`
+      just once, perhaps by the tests of a.c:1:7: `--` to `++`
+      repeated 2 runs with real copies
+
+
     """
 }

@@ -116,11 +116,12 @@ fn Runner.finish(
   output = if active.has_log { end_of_log(@snapshot.scratch, active.workspace.log()) } else { "" }
 
   // Cleaning comes first, because removing a link that the run moved counts as its damage.
-  active.workspace.clean(@snapshot)
+  changed_copies = active.workspace.clean(@snapshot)
   @idle.push(active.workspace)
   damaged = @snapshot.find_damage()
   if damaged.is_empty() {
     schedule.accept(job, Run { ending: ending_of(status), time, output })
+    for edit leak in @leaks { leak.trace_to(jobs[job], changed_copies) }
   } else {
     @repair(damaged, schedule.throw_out_running().map(thrown_out => jobs[thrown_out]))
   }

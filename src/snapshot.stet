@@ -107,8 +107,10 @@ fn Snapshot.allow_for_relinking(edit self, path: Str, before: Stamp?) {
   expected = expected.after_relinking(before, after)
 }
 
-pub fn Snapshot.copy_to(self, entry: Entry, place: Str) {
+// Gives a workspace a real copy, and returns its stamp.
+pub fn Snapshot.copy_to(self, entry: Entry, place: Str) -> Stamp {
   disk.copy_file(@scratch.open(in_snapshot(entry.path)), @scratch, place, entry)
+  stamps.read_existing(@scratch, place)
 }
 
 // Returns the files that have been touched since the last repair.

@@ -46,7 +46,7 @@ fn inflict(harm: Harm, scratch: io.Folder) {
   }
 }
 
-test "a leak is found and repaired, and that file can't leak again" {
+test "a leak is found and repaired, and its repeat changes only a real copy" {
   var snapshot = sample.take_snapshot()
   first = start_run(edit snapshot, 1)
   harm = each(Harm.all)
@@ -54,7 +54,7 @@ test "a leak is found and repaired, and that file can't leak again" {
 
   // Linking and unlinking the damaged file for another run mustn't hide the damage.
   var second = start_run(edit snapshot, 2)
-  second.clean(snapshot)
+  _ = second.clean(snapshot)
   second.prepare(edit snapshot, 3, Source { path: "src/a.c", contents: [] })
   damaged = snapshot.find_damage()
   expect damaged == Map.of_pairs([(copy "src/a.c", harm.damage)])
@@ -62,10 +62,11 @@ test "a leak is found and repaired, and that file can't leak again" {
   first.remove(snapshot)
   second.remove(snapshot)
   snapshot.repair(damaged)
-  _ = start_run(edit snapshot, 1)
+  var repeat = start_run(edit snapshot, 1), innocent = start_run(edit snapshot, 2)
   expect contents("scratch/run-1/shop") == contents("shop")
   expect io.is_same_file("scratch/run-1/shop/src/b.c", "scratch/snapshot/src/b.c")
   inflict(harm, snapshot.scratch)
+  expect repeat.clean(snapshot) == ["src/a.c"] and innocent.clean(snapshot) == []
   expect snapshot.find_damage().is_empty()
 }
 

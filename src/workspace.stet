@@ -6,6 +6,7 @@ import ./links
 import ./mutants { Source }
 import ./project
 import ./snapshot { Snapshot }
+import ./stamps { Stamp }
 
 pub type Workspace {
   // The name of the project's folder, which some tools depend on.
@@ -15,6 +16,8 @@ pub type Workspace {
   run_number: Int,
   // The folders and hard links that are in place.
   present: Set<Text> = Set(),
+  // The real copies of files that have leaked, with the stamps that they were made with.
+  copies: Map<Text, Stamp> = Map(),
 }
 
 pub fn Workspace.new(name: Str) -> Workspace { Workspace { name, run_number: 0 } }
@@ -30,6 +33,7 @@ fn Workspace.place_of(self, path: Str) -> Text { project.join(@top(), path) }
 pub fn Workspace.prepare(edit self, edit snapshot: Snapshot, run_number: Int, altered: Source?) {
   old_home = @home()
   @run_number = run_number
+  @copies.clear()
   if not @present.is_empty() { snapshot.scratch.rename(old_home, @home(), durable: false) }
   disk.make_folder(snapshot.scratch, @temp_folder())
 
@@ -41,7 +45,8 @@ pub fn Workspace.prepare(edit self, edit snapshot: Snapshot, run_number: Int, al
       place = @place_of(entry.path)
       match entry.kind {
         :folder => disk.make_folder(snapshot.scratch, place)
-        :file if snapshot.unshared.has(entry.path) => snapshot.copy_to(entry, place)
+        :file if snapshot.unshared.has(entry.path) =>
+          @copies[entry.path] = snapshot.copy_to(entry, place)
         :file => snapshot.link(entry.path, place)
         :link(target) => links.create(snapshot.scratch, place, target)
       }
@@ -71,13 +76,13 @@ fn Workspace.swap_in(self, edit snapshot: Snapshot, altered: Source, mode: proje
 }
 
 // After a run, removes everything but the project's folders and the hard links that are still
-// right.
-pub fn Workspace.clean(edit self, snapshot: Snapshot) {
+// right. Returns the paths of the real copies that the run changed or removed.
+pub fn Workspace.clean(edit self, snapshot: Snapshot) -> List<Text> {
   scratch = snapshot.scratch
   @present.clear()
-  if not @open_home(snapshot) { return @remove(snapshot) }
+  var pending = List<Text>(), untouched = Set<Text>()
+  if @open_home(snapshot) { pending.push("") } else { @remove(snapshot) }
 
-  var pending: List<Text> = [""]
   while pending.pop() is some(folder) {
     @present.add(folder)
     file_details.set_metadata(scratch, @place_of(folder), mode: 0o700)
@@ -88,10 +93,18 @@ pub fn Workspace.clean(edit self, snapshot: Snapshot) {
       } else if snapshot.shares(path, found.stat) {
         @present.add(path)
       } else {
+        if @is_untouched_copy(snapshot, path) { untouched.add(path) }
         disk.remove(scratch, @place_of(path))
       }
     }
   }
+
+  @copies.keys().filter(path => not untouched.has(path))
+}
+
+fn Workspace.is_untouched_copy(self, snapshot: Snapshot, path: Str) -> Bool {
+  stamp = @copies.get(path) else return false
+  stamps.read(snapshot.scratch, @place_of(path)) == stamp
 }
 
 // Empties the run's own folder but for the workspace, and returns whether that's still there.

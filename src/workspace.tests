@@ -23,13 +23,13 @@ test "an altered file is in one workspace, for one run" {
   var first = Workspace("shop"), second = Workspace("shop")
   first.prepare(edit snapshot, 1, none)
   second.prepare(edit snapshot, 2, none)
-  first.clean(snapshot)
+  _ = first.clean(snapshot)
   first.prepare(edit snapshot, 3, Source { path: "run", contents: "altered".bytes })
   expect contents("scratch/run-3/shop")
     == contents("shop").map(line => line.replace("755 run", "755 altered"))
   expect contents("scratch/run-2/shop") == contents("shop")
 
-  first.clean(snapshot)
+  _ = first.clean(snapshot)
   first.prepare(edit snapshot, 4, none)
   expect contents("scratch/run-4/shop") == contents("shop")
   expect snapshot.find_damage().is_empty()
@@ -78,7 +78,7 @@ test "nothing that one run leaves is there for the next" (messes: List<Mess>) {
     make(mess, snapshot.scratch.subfolder("run-1")) catch _ {}  // An earlier one may be in its way.
   }
 
-  workspace.clean(snapshot)
+  _ = workspace.clean(snapshot)
   workspace.prepare(edit snapshot, 2, none)
   expect contents("scratch/run-2/shop") == original and contents("shop") == original
   expect io.list_names("scratch") == ["reserve", "run-2", "snapshot"]

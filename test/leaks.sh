@@ -12,6 +12,7 @@ linkmut 1 shop -j 2 -- sh -c "$(shop_test '[ "$(stat -c %h price)" -ge 2 ] || ex
 linkmut 1 shop -j 4 -- sh -c "$(shop_test '[ "$(wc -l < price)" = 1 ] || exit 1; echo >> price')"
 expect_shop_verdicts
 expect_text out 'leak price was written to'
+expect_text out '  by the tests of the unaltered project'
 
 # leak_while_others_read HARM REPAIR CHECK: the last mutant does HARM and then REPAIR. The other
 # three fail if CHECK does in between, and so would seem to be caught. None ends before the REPAIR.
@@ -27,6 +28,7 @@ leak_while_others_read() {
     fi")"
   expect_shop_verdicts
   expect_text out 'repeated 4 runs'
+  [ "$(grep 'by the tests' out)" = '  by the tests of rules.sh:3:20: `-ne` to `-eq`' ] || fail "wrong source"
 }
 
 leak_while_others_read 'echo 5 >> price' 'echo 5 > price' '[ "$(cat price)" = 5 ]'
