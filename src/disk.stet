@@ -37,3 +37,18 @@ pub fn remove(scratch: io.Folder, path: Str) {
 pub fn empty(scratch: io.Folder) {
   for name in scratch.list_names() { remove(scratch, name) }
 }
+
+const piece_size = 1 << 16
+
+pub fn have_same_bytes(scratch: io.Folder, path: Str, other_path: Str) -> Bool {
+  file = scratch.open(path)
+  other = scratch.open(other_path)
+  size = file.size()
+  if other.size() != size { return false }
+  for at in 0..size by piece_size {
+    length = min(piece_size, size - at)
+    if file.read_exact(at, length) != other.read_exact(at, length) { return false }
+  }
+
+  true
+}

@@ -47,7 +47,7 @@ pub fn Runner.new(
 // Returns a run for each job. The runs' output is kept only if they have no timeout, since a mutant
 // may print forever. No process is left running, whether or not this fails.
 pub fn Runner.run_all(edit self, jobs: [Job], timeout: Duration?) -> List<Run> {
-  @run_until_done(jobs, timeout) catch e {
+  @run_until_intact(jobs, timeout) catch e {
     @stop_tests()
     fail e
   }
@@ -58,7 +58,17 @@ fn Runner.stop_tests(edit self) {
   @orphans.kill_all()
 }
 
-fn Runner.run_until_done(edit self, jobs: [Job], timeout: Duration?) -> List<Run> {
+// Silent damage can't be dated, so any of the runs may have overlapped it.
+fn Runner.run_until_intact(edit self, jobs: [Job], timeout: Duration?) -> List<Run> {
+  loop {
+    runs = @run_each(jobs, timeout)
+    damaged = @snapshot.find_silent_damage()
+    if damaged.is_empty() { return runs }
+    @repair(damaged, suspects: jobs)
+  }
+}
+
+fn Runner.run_each(edit self, jobs: [Job], timeout: Duration?) -> List<Run> {
   var schedule = Schedule(jobs.size, @setup.max_running)
   loop {
     if schedule.results() is some(runs) { return runs }

@@ -125,6 +125,23 @@ pub fn Snapshot.find_damage(self) -> Map<Text, Damage> {
   damaged
 }
 
+// Whether the file at `place` still has the bytes that the project had at `path`.
+pub fn Snapshot.has_original_bytes(self, path: Str, place: Str) -> Bool {
+  disk.have_same_bytes(@scratch, in_reserve(path), place)
+}
+
+// Reads every file, to find the writes that leave no stamp, as one through a memory mapping on
+// tmpfs may.
+pub fn Snapshot.find_silent_damage(self) -> Map<Text, Damage> {
+  var damaged = Map<Text, Damage>()
+  for path, _ in @expected {
+    if not tasks.yield_now() { fail @scratch.error(path, :canceled) }
+    if not @has_original_bytes(path, in_snapshot(path)) { damaged[path] = :written }
+  }
+
+  damaged
+}
+
 // Restores the damaged files, and stops sharing them. No test may be running, and the workspaces
 // have to be gone. A file can leak only once, so the runs can't be repeated forever.
 pub fn Snapshot.repair(edit self, damaged: Map<Text, Damage>) {

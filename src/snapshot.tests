@@ -91,3 +91,12 @@ test "a damaged reserve is never used" {
   for path in ["snapshot/run", "reserve/run"] { scribble(snapshot.scratch, path) }
   expect snapshot.repair(snapshot.find_damage()) fails error.Error { .. }
 }
+
+test "a change in the last byte of a large file is found by reading it" {
+  large = List.filled(200_000, u8(7))
+  io.save("shop/large", large)
+  snapshot = sample.take_snapshot()
+  expect snapshot.find_silent_damage().is_empty()
+  snapshot.scratch.open_to_write("snapshot/large").write_at(large.size - 1, "X")
+  expect snapshot.find_silent_damage().keys() == ["large"]
+}

@@ -104,7 +104,8 @@ pub fn Workspace.clean(edit self, snapshot: Snapshot) -> List<Text> {
 
 fn Workspace.is_untouched_copy(self, snapshot: Snapshot, path: Str) -> Bool {
   stamp = @copies.get(path) else return false
-  stamps.read(snapshot.scratch, @place_of(path)) == stamp
+  place = @place_of(path)
+  stamps.read(snapshot.scratch, place) == stamp and snapshot.has_original_bytes(path, place)
 }
 
 // Empties the run's own folder but for the workspace, and returns whether that's still there.

@@ -1,0 +1,26 @@
+#!/bin/sh
+# On tmpfs, a write through a memory mapping can leave a file's times as they were.
+set -eu
+. "$(dirname "$0")/helpers.sh"
+if ! command -v python3 > /dev/null || [ ! -w /dev/shm ]; then
+  echo "this needs python3 and /dev/shm" > "$SKIP_FILE"
+  exit 0
+fi
+
+TMPDIR=$(mktemp -d -p /dev/shm)
+trap 'rm -rf "$TMPDIR"' EXIT
+make_shop
+
+# The first mutant spoils the price, which would make the last one seem to be caught.
+cat > spoil.py <<'END'
+import mmap
+with open("price", "r+b") as file, mmap.mmap(file.fileno(), 0) as price:
+    price[0] = price[0] + 60
+END
+spoil='if is_cheap 10; then "$PYTHON" -S "$HERE/spoil.py"; exit 0; fi'
+PYTHON=$(python3 -c 'import sys; print(sys.executable)')
+export PYTHON
+linkmut 1 shop -j 1 -- sh -c "$(shop_test "$spoil")"
+expect_shop_verdicts
+expect_text out 'leak price was written to'
+expect_text out '  by the tests of rules.sh:1:21: `-lt` to `-le`'
