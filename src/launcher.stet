@@ -2,31 +2,66 @@
 import exec
 import system
 import unix { Process }
+import ./redirect { Redirect }
 
-// The limits are in bytes, for each process.
-pub data Launcher { command: List<Text>, memory_limit: Int, file_size_limit: Int }
+// In bytes, for each process.
+pub data Limits { memory: Int, file_size: Int }
+
+pub type Launcher {
+  command: List<Text>,
+  limits: Limits,
+  variables: Map<Text, Text>,
+  redirect: Redirect,
+} where not command.is_empty()
+
+// `real_top` is the project's absolute path.
+pub fn Launcher.new(command: [Text], limits: Limits, real_top: Str) -> Launcher {
+  var variables = Map<Text, Text>()
+  for name in Env.names() {
+    // Each run has its own of these two.
+    if name is not "PWD" | "TMPDIR" and Env.get_any(name) is some(value) {
+      variables[name] = "{value}"
+    }
+  }
+
+  Launcher {
+    command,
+    limits,
+    variables,
+    redirect: Redirect(real_top, command + variables.values()),
+  }
+}
 
 // Where one run works, by absolute paths. With no `log`, its output is discarded.
 pub data Places { workspace: Text, temp_folder: Text, log: Text? }
 
 pub fn Launcher.start(self, places: Places, timeout: Duration?) -> exec.StartResult {
+  var env: List<exec.Variable> = [exec.Variable { name: "TMPDIR", value: places.temp_folder }]
+  for name, inherited in @variables {
+    value = @redirect.apply(inherited, places.workspace)
+    if value != inherited {
+      env.push(exec.Variable { name: system.any_setting(name), value })
+    }
+  }
+
   options = exec.Start {
     folder: system.any_path(places.workspace),
     // A pipe would make the tests wait whenever this program is busy with another workspace.
     output: if places.log is some(log) { :file(system.any_path(log), :append) } else { :discard },
     error: :same_as_output,
-    env: [exec.Variable { name: "TMPDIR", value: places.temp_folder }],
+    env,
     // The run ends only when all its processes have, even those that left the group.
     group: :tree(0s),
     limits: [
       limit(:core, 0),
-      limit(:heap, @memory_limit),
-      limit(:file_size, @file_size_limit),
+      limit(:heap, @limits.memory),
+      limit(:file_size, @limits.file_size),
       limit(:cpu, cpu_seconds(timeout)),
     ],
   }
 
-  exec.start(exec.any_program(@command[0], @command[1..]), options)
+  words = @command.map(word => @redirect.apply(word, places.workspace))
+  exec.start(exec.any_program(words[0], words[1..]), options)
 }
 
 // This only stops a loop while the runner is suspended, so it's more than all the cores could use

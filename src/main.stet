@@ -5,7 +5,7 @@ import settings
 import sockets
 import tasks
 import unix { Process }
-import ./launcher { Launcher }
+import ./launcher { Limits }
 import ./mutants
 import ./project
 import ./report
@@ -58,10 +58,10 @@ fn plan_of(options: Options) -> Plan {
   Plan {
     excluded: Patterns(options.exclude),
     selection: Selection(options.mutate, options.skip, options.command),
-    launcher: Launcher {
-      command: options.command,
-      memory_limit: parse_limit(options.memory) else panic("it's a ByteLimit"),
-      file_size_limit: parse_limit(options.file_size) else panic("it's a ByteLimit"),
+    command: options.command,
+    limits: Limits {
+      memory: parse_limit(options.memory) else panic("it's a ByteLimit"),
+      file_size: parse_limit(options.file_size) else panic("it's a ByteLimit"),
     },
     max_running: options.jobs else Process.cpu_count(),
     timeout_factor: options.timeout_factor,

@@ -38,6 +38,16 @@ pub fn list(top: io.Folder, excluded: Patterns) -> List<Entry> {
   entries
 }
 
+// Returns the path of something that has changed since it was `listed`, if anything has.
+pub fn find_change(top: io.Folder, listed: [Entry], excluded: Patterns) -> Text? {
+  now = list(top, excluded) catch e { return "{e.path}" }
+  was = Set.of(listed)
+
+  // A folder changes along with what's in it, and is listed before that.
+  path = try now.last_where(entry => not was.has(entry))?.path
+  if path.is_empty() { "." } else { path }
+}
+
 // Reads the files to mutate from `top`, which is the project or a copy of it.
 pub fn read_sources(top: io.Folder, entries: [Entry], selection: Selection) -> List<Source> {
   var sources = List<Source>()

@@ -3,11 +3,11 @@ import error
 import file_changes
 import io
 import ./disk
-import ./launcher { Launcher }
+import ./launcher { Launcher, Limits }
 import ./links
 import ./leaks { Leak }
 import ./mutants { Job, Mutant, Source }
-import ./project
+import ./project { Entry }
 import ./runner { Runner, Setup }
 import ./selection { Patterns, Selection }
 import ./snapshot { Snapshot }
@@ -16,7 +16,8 @@ import ./verdicts { Verdict }
 pub data Plan {
   excluded: Patterns,
   selection: Selection,
-  launcher: Launcher,
+  command: List<Text>,
+  limits: Limits,
   max_running: Int,
   timeout_factor: verdicts.Factor,
 }
@@ -37,19 +38,26 @@ pub fn run(project_path: Path, scratch_place: Path, plan: Plan) -> Findings {
   }
 
   real_top = io.real_path(project_path)
-  var entries = project.list(top, plan.excluded)
+  listed = project.list(top, plan.excluded)
+  var entries = copy listed
   links.retarget(edit entries, real_top)
 
   file_changes.with_temp_folder_in(scratch_place, (name, scratch) => {
     setup = Setup {
       project_name: real_top.cut_last('/').1 else panic("a real path is absolute"),
       scratch_path: "{io.real_path(scratch_place)}/{name}",
-      launcher: plan.launcher,
+      launcher: Launcher(plan.command, plan.limits, real_top),
       max_running: plan.max_running,
     }
 
     reopened = io.Folder.open_to_edit("{scratch_place}/{name}")
-    findings = test_snapshot(Snapshot.create(top, entries, reopened), setup, plan) catch e {
+    snapshot = Snapshot.create(top, entries, reopened)
+    findings = test_snapshot(
+      snapshot,
+      setup,
+      plan,
+      () => warn_of_change(top, listed, plan.excluded),
+    ) catch e {
       as_cleanup(() => disk.empty(scratch)) catch _ {}  // with_temp_folder_in logs what's left.
       fail e
     }
@@ -59,7 +67,21 @@ pub fn run(project_path: Path, scratch_place: Path, plan: Plan) -> Findings {
   })
 }
 
-fn test_snapshot(take snapshot: Snapshot, setup: Setup, plan: Plan) -> Findings {
+// The tests may know the project's path from one of its files, such as a build cache. But the
+// engineer is free to keep editing, so this can only be a warning.
+fn warn_of_change(top: io.Folder, listed: [Entry], excluded: Patterns) {
+  path = project.find_change(top, listed, excluded) else return
+  io.print_error(
+    "warning: {path} changed in the project. Unless you did that, the tests reach it by an absolute path."
+  )
+}
+
+fn test_snapshot(
+  take snapshot: Snapshot,
+  setup: Setup,
+  plan: Plan,
+  after_first_run: fn(),
+) -> Findings {
   sources = project.read_sources(snapshot.files(), snapshot.entries, plan.selection)
   found = mutants.find(sources)
   if found.is_empty() {
@@ -71,6 +93,7 @@ fn test_snapshot(take snapshot: Snapshot, setup: Setup, plan: Plan) -> Findings 
   // The second round runs side by side as the mutants will, to find tests that get in each other's
   // way and to see how slow they are under that load.
   var clean_runs = runner.run_all([none], timeout: none)
+  after_first_run()
   verdicts.check_clean(clean_runs)
   clean_runs += runner.run_all(
     List<Job>.filled(min(plan.max_running, found.size), none),

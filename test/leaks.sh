@@ -19,10 +19,11 @@ expect_text out '  by the tests of the unaltered project'
 leak_while_others_read() {
   rm -rf marks
   mkdir marks
+  cp shop/rules.sh unaltered
   linkmut 1 shop -j 4 -- sh -c "$(shop_test "
     await() { until [ \$(ls '$HERE/marks' | grep -c \$1) -ge \$2 ]; do sleep 0.01; done; }
     mark() { touch '$HERE/marks/'\$1\$\$; }
-    if cmp -s rules.sh '$HERE/shop/rules.sh'; then :
+    if cmp -s rules.sh '$HERE/unaltered'; then :
     elif is_sold 0; then $1; mark harmed; await checked 3; $2; mark mended
     else await harmed 1; $3; code=\$?; mark checked; await mended 1; [ \$code = 0 ] || exit 1
     fi")"
