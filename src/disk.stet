@@ -1,8 +1,6 @@
 // File operations for scratch space. None of them syncs, since nothing there outlives the program.
 import file_details
-import file_trees
 import io
-import unix { FileControl }
 import ./project { Entry }
 
 pub fn make_folder(scratch: io.Folder, path: Str) {
@@ -17,21 +15,28 @@ pub fn copy_file(from: io.File, scratch: io.Folder, to: Str, like: Entry) {
   file.close()
 }
 
-// Removes whatever is at `path`, even if a test has left read-only folders in it.
+// Removes whatever is at `path`, even if a test has left read-only folders in it. An endless loop
+// may also have nested folders 100,000 deep, which would take `remove_tree` many minutes. So each
+// folder is moved to the top of the scratch folder, and emptied there.
 pub fn remove(scratch: io.Folder, path: Str) {
-  scratch.remove_tree(path, durable: false) catch io.Error { reason: :denied, .. } {
-    file_details.set_metadata(scratch, path, mode: 0o700)
-    file_trees.walk_in(scratch.subfolder(path), entry => {
-      if entry.event is :found(:folder)
-          and FileControl.chmod_in(entry.folder, entry.name, 0o700) is :failed(reason) {
-        fail reason
-      }
+  var moved = List<Text>()
+  remove_or_move_up(scratch, path, edit moved)
+  while moved.pop() is some(folder) {
+    for name in scratch.list_names(folder) {
+      remove_or_move_up(scratch, "{folder}/{name}", edit moved)
+    }
 
-      :enter
-    })
-
-    scratch.remove_tree(path, durable: false)
+    scratch.remove(folder, durable: false)
   }
+}
+
+fn remove_or_move_up(scratch: io.Folder, path: Str, edit moved: List<Text>) {
+  found = file_details.metadata_in(scratch, path) else return
+  if found.kind is not :folder { return scratch.remove(path, durable: false) }
+  file_details.set_metadata(scratch, path, mode: 0o700)
+  name = "removing-{found.inode}"
+  scratch.rename(path, name, durable: false)
+  moved.push(name)
 }
 
 pub fn empty(scratch: io.Folder) {

@@ -1,0 +1,27 @@
+#!/bin/sh
+# A project of 20,000 files, and a test that nests folders deeper than any path can reach.
+set -eu
+. "$(dirname "$0")/helpers.sh"
+make_shop
+
+for number in $(seq 200); do
+  mkdir -p "shop/vendor/$number"
+  (cd "shop/vendor/$number" && seq 100 | xargs touch)
+done
+
+linkmut 1 shop -j 2 -- sh -c "$(shop_test '[ "$(stat -c %h vendor/200/100)" -ge 2 ] || exit 1')"
+expect_shop_verdicts
+
+rm -r shop/vendor
+cat > nest <<'END'
+#!/bin/sh
+# Puts 50 chains of 1,000 folders one inside the next.
+chain=$(printf 'a/%.0s' $(seq 1000))
+mkdir deep
+for _ in $(seq 50); do
+  mkdir -p "next/$chain" && mv deep "next/$chain" && mv next deep
+done
+END
+chmod +x nest
+linkmut 1 shop -j 1 --timeout-factor 10000 -- sh -c "$(shop_test 'is_free 0 || "$HERE/nest"')"
+expect_shop_verdicts
