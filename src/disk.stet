@@ -1,6 +1,7 @@
 // File operations for scratch space. None of them syncs, since nothing there outlives the program.
 import file_details
 import io
+import tasks
 import ./project { Entry }
 
 pub fn make_folder(scratch: io.Folder, path: Str) {
@@ -39,8 +40,12 @@ fn remove_or_move_up(scratch: io.Folder, path: Str, edit moved: List<Text>) {
   moved.push(name)
 }
 
+// This goes on after Ctrl-C, and for longer than the 5 s that a cleanup gets, as a large project
+// needs.
 pub fn empty(scratch: io.Folder) {
-  for name in scratch.list_names() { remove(scratch, name) }
+  tasks.uncanceled(forever, () => {
+    for name in scratch.list_names() { remove(scratch, name) }
+  })
 }
 
 const piece_size = 1 << 16

@@ -52,7 +52,7 @@ const could_not_work: u8 = 2
 const tests_fail_unaltered: u8 = 3
 
 // How long stopping the tests and removing the workspaces may take, after a signal.
-const cleanup_time = 60s
+const cleanup_time = 10m
 
 fn plan_of(options: Options) -> Plan {
   Plan {

@@ -58,7 +58,7 @@ pub fn run(project_path: Path, scratch_place: Path, plan: Plan) -> Findings {
       plan,
       () => warn_of_change(top, listed, plan.excluded),
     ) catch e {
-      as_cleanup(() => disk.empty(scratch)) catch _ {}  // with_temp_folder_in logs what's left.
+      disk.empty(scratch) catch _ {}  // with_temp_folder_in logs what's left.
       fail e
     }
 
