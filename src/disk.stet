@@ -1,4 +1,5 @@
 // File operations for scratch space. None of them syncs, since nothing there outlives the program.
+import codec
 import file_details
 import io
 import tasks
@@ -40,12 +41,24 @@ fn remove_or_move_up(scratch: io.Folder, path: Str, edit moved: List<Text>) {
   moved.push(name)
 }
 
-// This goes on after Ctrl-C, and for longer than the 5 s that a cleanup gets, as a large project
-// needs.
-pub fn empty(scratch: io.Folder) {
+// Makes a private folder inside `place`.
+pub fn create_scratch(place: Path) -> Path {
+  name = "linkmut-{codec.hex(Random.bytes(8))}"
+  path: Path = "{place}/{name}"
+  file_details.make_folder(path, 0o700, durable: false)
+  path
+}
+
+// After a signal, std's `with_temp_folder_in` would give up in 5 s, which is too soon for a large
+// project. A failure here is no reason to lose the session's findings.
+pub fn remove_scratch(path: Path) {
   tasks.uncanceled(forever, () => {
+    scratch = io.Folder.open_to_edit(path)
     for name in scratch.list_names() { remove(scratch, name) }
-  })
+    io.remove(path, durable: false)
+  }) catch e {
+    io.print_error("warning: couldn't remove {e}")
+  }
 }
 
 const piece_size = 1 << 16

@@ -1,15 +1,16 @@
 import io
+import system { FakeDisk }
 import tasks
-import ./sample
 
-with Fs, Disk, FileInfo, FileControl = sample.disk()
+with Fs, Disk, FileInfo, FileControl = FakeDisk.new()
 
-test "the scratch folder is emptied even long after the work was canceled" {
-  snapshot = sample.take_snapshot()
+test "the scratch folder is removed, even long after the work was canceled" {
+  path = create_scratch("/tmp")
+  io.make_folders("{path}/run/shop")
   tasks.limit_waits(1s, () => {
     tasks.uncanceled(forever, () => { _ = tasks.sleep(1m) })
-    empty(snapshot.scratch)
+    remove_scratch(path)
   })
 
-  expect io.list_names("scratch") == []
+  expect io.list_names("/tmp") == []
 }
