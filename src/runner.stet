@@ -68,10 +68,17 @@ fn Runner.run_until_intact(edit self, jobs: [Job], timeout: Duration?) -> List<R
   }
 }
 
+const progress_interval = 10s
+
 fn Runner.run_each(edit self, jobs: [Job], timeout: Duration?) -> List<Run> {
-  var schedule = Schedule(jobs.size, @setup.max_running)
+  var schedule = Schedule(jobs.size, @setup.max_running), last_progress = Clock.monotonic()
   loop {
     if schedule.results() is some(runs) { return runs }
+    if jobs[0] is not none and Clock.monotonic() - last_progress >= progress_interval {
+      io.print_error("tested {schedule.states.count(state => state is :done(_))} of {jobs.size}")
+      last_progress = Clock.monotonic()
+    }
+
     @start_waiting(edit schedule, jobs, timeout)
     @processes.wait()
     if tasks.is_canceled() { fail error.other("interrupted") }
