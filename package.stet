@@ -6,3 +6,7 @@ limits src/main.stet
   may read anything
   may edit $TMPDIR, /var/tmp
   may run anything
+
+  // Only these can change a file, and only the launcher can start the tests.
+  only src/disk, src/links, src/snapshot, src/stamps, src/workspace, src/session may use files except files.read
+  only src/launcher may use exec.any_program

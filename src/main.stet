@@ -9,9 +9,22 @@ import ./launcher { Limits }
 import ./mutants
 import ./project
 import ./report
+import ./runner
+import ./schedule
+import ./snapshot
 import ./selection { Patterns, Selection }
 import ./session { Plan }
 import ./verdicts { CleanRunFailed }
+
+// A run is kept only if the look at the snapshot that follows it finds no damage.
+claim before schedule.Schedule.accept(_, _, _) inside runner.Runner.finish {
+  last snapshot.Snapshot.find_damage returned damaged and damaged.is_empty()
+}
+
+// No repair came in between, which would have hidden the damage.
+claim before schedule.Schedule.accept(_, _, _) inside runner.Runner.finish {
+  snapshot.Snapshot.repair never called
+}
 
 // Runs a project's tests on small deliberate bugs, and reports the ones that they miss.
 data Options {

@@ -60,6 +60,10 @@ fn Runner.stop_tests(edit self) {
 
 // Silent damage can't be dated, so any of the runs may have overlapped it.
 fn Runner.run_until_intact(edit self, jobs: [Job], timeout: Duration?) -> List<Run> {
+  claim if succeeds {
+    last Snapshot.find_silent_damage returned damaged and damaged.is_empty()
+  }
+
   loop {
     runs = @run_each(jobs, timeout)
     damaged = @snapshot.find_silent_damage()

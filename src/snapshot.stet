@@ -70,6 +70,8 @@ fn copy_from_reserve(scratch: io.Folder, entry: Entry) {
   disk.copy_file(scratch.open(in_reserve(entry.path)), scratch, in_snapshot(entry.path), entry)
 }
 
+fn Snapshot.read_stamp(self, path: Str) -> Stamp? { stamps.read(@scratch, in_snapshot(path)) }
+
 fn Snapshot.record_stamps(edit self) {
   for entry in @entries {
     if entry.kind is :file {
@@ -89,20 +91,20 @@ pub fn Snapshot.shares(self, path: Str, found: system.Stat) -> Bool {
 
 // Gives a workspace the file at `path`. `place` starts at the scratch folder.
 pub fn Snapshot.link(edit self, path: Str, place: Str) {
-  before = stamps.read(@scratch, in_snapshot(path))
+  before = @read_stamp(path)
   file_details.make_hard_link_in(@scratch, in_snapshot(path), place)
   @allow_for_relinking(path, before)
 }
 
 // Undoes `link`.
 pub fn Snapshot.unlink(edit self, path: Str, place: Str) {
-  before = stamps.read(@scratch, in_snapshot(path))
+  before = @read_stamp(path)
   @scratch.remove(place, durable: false)
   @allow_for_relinking(path, before)
 }
 
 fn Snapshot.allow_for_relinking(edit self, path: Str, before: Stamp?) {
-  after = stamps.read(@scratch, in_snapshot(path))
+  after = @read_stamp(path)
   edit expected = @expected.get(path) else panic("only the snapshot's files are linked")
   expected = expected.after_relinking(before, after)
 }
@@ -115,11 +117,19 @@ pub fn Snapshot.copy_to(self, entry: Entry, place: Str) -> Stamp {
 
 // Returns the files that have been touched since the last repair.
 pub fn Snapshot.find_damage(self) -> Map<Text, Damage> {
+  // A file is left out only if it has just been seen with the very stamp that's expected.
+  claim if succeeds {
+    every path, stamp in @expected {
+      result.has(path)
+        or any Snapshot.read_stamp(_, looked_at) returned found {
+          looked_at == path and found == stamp
+        }
+    }
+  }
+
   var damaged = Map<Text, Damage>()
   for path, stamp in @expected {
-    if stamp.damage(stamps.read(@scratch, in_snapshot(path))) is some(damage) {
-      damaged[path] = damage
-    }
+    if stamp.damage(@read_stamp(path)) is some(damage) { damaged[path] = damage }
   }
 
   damaged
