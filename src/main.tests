@@ -1,5 +1,7 @@
 // These tests run the real main on a simulated machine.
+import file_details
 import io
+import json { Json }
 import tasks
 import server/scenarios { CommandResult, run_command }
 
@@ -68,6 +70,92 @@ test "a whole session, with progress on the way" with scenarios {
 
           """,
       }
+    },
+  )
+}
+
+// What the tests do on one mutant. Any run that sees a damaged file fails, whatever its plan.
+table Outcome | verdict: Str {
+  passes      | "missed"
+  fails_test  | "caught"
+  hangs       | "timeout"
+}
+
+type Mischief = behaves | writes | writes_and_restores | changes_mode_and_back
+type Tenths = Int where 0 <= it <= 5
+data Behavior { outcome: Outcome, mischief: Mischief, is_second_file: Bool, delay: Tenths }
+Behavior is Json
+
+type Behaviors = List<Behavior> where 1 <= it.size <= 6
+
+fn is_clean(path: Path) -> Bool {
+  file_details.metadata(path, follow: false)?.mode == 0o644 and io.read_text(path) == "good"
+}
+
+fn do_mischief(mischief: Mischief, path: Path) {
+  before = file_details.metadata(path, follow: false) else panic("it's in the project")
+  if mischief is :writes | :writes_and_restores { io.open_to_write(path).write_at(0, "evil") }
+  if mischief is :changes_mode_and_back { file_details.chmod(path, 0o600) }
+  _ = tasks.sleep(250ms)
+  if mischief is :changes_mode_and_back { file_details.chmod(path, 0o644) }
+  if mischief is :writes_and_restores {
+    io.open_to_write(path).write_at(0, "good")
+    file_details.set_times(path, before.modified, before.accessed)
+  }
+}
+
+fn behave() -> Bool {
+  mutated_line = io.read_text("code.py").lines().find_where(line => line == "False")
+  index = mutated_line else return is_clean("first") and is_clean("second")
+  behavior = json.decode<List<Behavior>>(io.read_text("plan"))[index]
+  _ = tasks.sleep(behavior.delay * 100ms)
+  if not is_clean("first") or not is_clean("second") { return false }
+  do_mischief(behavior.mischief, if behavior.is_second_file { "second" } else { "first" })
+  if behavior.outcome is :hangs { _ = tasks.sleep(24h) }
+  behavior.outcome is :passes
+}
+
+fn planned_tests(_name: Str) -> u8 {
+  if behave() catch _ { false } { 0 } else { 1 }
+}
+
+test "whoever leaks and whenever, each mutant gets the verdict that it would get alone" (
+  behaviors: Behaviors,
+) with scenarios {
+  code = "True\n".repeat(behaviors.size)
+  plan = json.encode(behaviors)
+  files: List<(Str, [u8])> = [
+    ("p/code.py", code),
+    ("p/plan", plan),
+    ("p/first", "good"),
+    ("p/second", "good"),
+  ]
+  scenarios.run(
+    main,
+    autostart: false,
+    settings: ["TMPDIR=/tmp"],
+    files: files,
+    other_programs: planned_tests,
+    () => {
+      report = run_command("p -j 3 -- check").stdout
+      for index, behavior in behaviors {
+        mutant = "code.py:{index + 1}:1: `True` to `False`"
+        listed = report.lines().filter(line => line.ends_with(mutant) and not line.starts_with(" "))
+        expect listed.join("")
+          == if behavior.outcome is :fails_test {
+            ""
+          } else {
+            "{behavior.outcome.verdict} {mutant}"
+          }
+
+        if behavior.mischief is :behaves { expect not report.contains("by the tests of {mutant}") }
+      }
+
+      caught = behaviors.count(behavior => behavior.outcome is :fails_test)
+      expect report.contains(": {caught} caught,")
+      expect report.contains("leak ")
+        == behaviors.any(behavior => behavior.mischief is not :behaves)
+      expect scenarios.read_file("p/first") == "good" and scenarios.read_file("p/code.py") == code
     },
   )
 }
