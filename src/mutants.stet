@@ -5,8 +5,9 @@ import ./scanner { Token }
 // A file of the project, by its path from the project's top.
 pub data Source { path: Text, contents: List<u8> }
 
-// Replaces the bytes from `from` to `to`. Lines count from 1.
-pub data Change { from: Size, to: Size, line: Size, replacement: Text } where from < to
+// Replaces the bytes from `from` to `to`. Lines and columns count from 1, and columns count bytes.
+pub data Change { from: Size, to: Size, line: Size, column: Size, replacement: Text }
+  where from < to
 
 // One change to one of a list of sources.
 pub data Mutant { source: Size, change: Change }
@@ -82,13 +83,20 @@ fn replacements(contents: [u8], token: Token, language: Language) -> Text {
 
 pub fn changes(source: Source) -> List<Change> {
   language = languages.of_file(source.path, source.contents)
-  var found = List<Change>(), line = 1, counted_to = 0
+  var found = List<Change>(), line = 1, line_start = 0, counted_to = 0
   for token in scanner.tokens(source.contents, language) {
-    line += source.contents[counted_to..token.from].count(byte => byte == '\n')
+    for at in counted_to..token.from {
+      if source.contents[at] == '\n' {
+        line += 1
+        line_start = at + 1
+      }
+    }
+
     counted_to = token.from
     words = replacements(source.contents, token, language)
     for replacement in words.words() {
-      found.push(Change { from: token.from, to: token.to, line, replacement })
+      column = token.from - line_start + 1
+      found.push(Change { from: token.from, to: token.to, line, column, replacement })
     }
   }
 

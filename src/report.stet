@@ -5,18 +5,13 @@ import ./mutants { Job, Mutant, Source }
 import ./session { Findings }
 import ./verdicts { CleanRunFailed, Verdict }
 
-// One line, such as "calc.py:3:10: < to <=". The column counts bytes, from 1.
+// One line, such as "calc.py:3:10: `<` to `<=`".
 pub fn describe(mutant: Mutant, sources: [Source]) -> Text {
   source = sources[mutant.source]
   change = mutant.change
-  column = change.from - line_start(source.contents, change.from) + 1
   original = source.contents[change.from..change.to].utf8_lossy()
   path = printf.replace_control_chars(source.path)
-  "{path}:{change.line}:{column}: `{original}` to `{change.replacement}`"
-}
-
-fn line_start(contents: [u8], at: Size) -> Size {
-  if contents[..at].find_last('\n') is some(newline) { newline + 1 } else { 0 }
+  "{path}:{change.line}:{change.column}: `{original}` to `{change.replacement}`"
 }
 
 // A minified file may be one long line, so only this many bytes on each side of a change are shown.
@@ -26,7 +21,7 @@ const max_context = 60
 fn difference(mutant: Mutant, sources: [Source]) -> Text {
   contents = sources[mutant.source].contents
   change = mutant.change
-  before = contents[line_start(contents, change.from)..change.from].trim_start()
+  before = contents[change.from - (change.column - 1)..change.from].trim_start()
   after = contents[change.to..].cut('\n').0.trim_end()
   start =
     (if before.size > max_context { "..." } else { "" }) + printable(before.last_items(max_context))

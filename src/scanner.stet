@@ -103,20 +103,17 @@ fn Scanner.skip_string(edit self) -> Bool {
 fn Scanner.string_end(self) -> Size? {
   is_shell = @language is :shell
   match @source[@at] {
-    '"' if @sees(`"""`) and not is_shell => @find_closing(`"""`, @source.size)
-    '"' => @find_closing(
-      `"`,
-      if @language is :shell | :rust | :ruby { @source.size } else { @line_end() },
-    )
-    '`' => @find_closing("`", @source.size, has_escapes: @language is not :go)
-    '\'' if is_shell => @find_closing("'", @source.size, has_escapes: false)
-    '\'' if @language is :python and @sees("'''") => @find_closing("'''", @source.size)
-    '\'' if @language.has_single_quoted_strings or @sees(`'\`) => @find_closing("'", @line_end())
+    '"' if @sees(`"""`) and not is_shell => @find_closing(`"""`, spans_lines: true)
+    '"' => @find_closing(`"`, spans_lines: @language is :shell | :rust | :ruby)
+    '`' => @find_closing("`", spans_lines: true, has_escapes: @language is not :go)
+    '\'' if is_shell => @find_closing("'", spans_lines: true, has_escapes: false)
+    '\'' if @language is :python and @sees("'''") => @find_closing("'''", spans_lines: true)
+    '\'' if @language.has_single_quoted_strings or @sees(`'\`) => @find_closing("'")
     '\'' => {
       (_, size) = try @source.decode_char(@at + 1)
       if @source.get(@at + 1 + size) == '\'' { @at + size + 2 } else { none }
     }
-    '/' if @may_begin_regex() => @find_closing("/", @line_end())
+    '/' if @may_begin_regex() => @find_closing("/")
     else => none
   }
 }
@@ -129,9 +126,14 @@ fn Scanner.may_begin_regex(self) -> Bool {
   before.ends_with("return") or not (is_word_byte(last) or last is ')' | ']' | '<' | '"' | '\'')
 }
 
-fn Scanner.find_closing(self, quote: [u8], limit: Size, has_escapes: Bool = true) -> Size? {
+fn Scanner.find_closing(
+  self,
+  quote: [u8],
+  spans_lines: Bool = false,
+  has_escapes: Bool = true,
+) -> Size? {
   var at = @at + quote.size
-  while at < limit {
+  while at < @source.size and (spans_lines or @source[at] != '\n') {
     if @source[at..].starts_with(quote) { return at + quote.size }
     at += if has_escapes and @source[at] == '\\' { 2 } else { 1 }
   }

@@ -27,6 +27,7 @@ const not_worth_mutating: List<Text> = [
   `{test_*,test-*,*_test.*,*_tests.*,*_spec.*,*.test.*,*.spec.*,*Test.*,*Tests.*}`,
   `{vendor,node_modules,third_party,venv,site-packages}`,
   `./{build,dist,target}`,
+  "*.min.js",
 ]
 
 pub type Selection { chosen: Patterns?, skipped: Patterns, command_words: List<Text> }

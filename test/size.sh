@@ -1,5 +1,5 @@
 #!/bin/sh
-# A project of 20,000 files, and a test that nests folders deeper than any path can reach.
+# A project of 20,000 files, a test that nests folders deeper than any path can reach, and a long line.
 set -eu
 . "$(dirname "$0")/helpers.sh"
 make_shop
@@ -25,3 +25,9 @@ END
 chmod +x nest
 linkmut 1 shop -j 1 --timeout-factor 10000 -- sh -c "$(shop_test 'is_free 0 || "$HERE/nest"')"
 expect_shop_verdicts
+
+# Generated code may be one line of several megabytes.
+mkdir generated
+seq 300000 | sed 's/.*/a="s";b=c+d;/' | tr -d '\n' > generated/bundle.js
+linkmut 0 generated --list
+[ "$(wc -l < out)" = 300000 ]
