@@ -106,8 +106,9 @@ pub fn clean_run_failure(failure: CleanRunFailed) -> Text {
   var text = "the tests fail on the unaltered project ({how}), so no mutant can be judged"
   if failure.passes > 0 {
     text.add(
-      "\nThey passed at first. If they share a port or a file outside the project, try --jobs 1."
+      "\nThey passed at first, so they may be flaky, or share a port or a file outside the project."
     )
+    text.add("\nIf they can't run side by side, try --jobs 1.")
   }
 
   for line in failure.run.output.lines() { text.add("\n  | {line}") }
