@@ -1,7 +1,9 @@
 # Notes
 
 ## Open questions
+- **How far does "never touched" go?** SPEC.md asks for no sandbox, so the tests have the engineer's rights. Links, arguments and variables that lead into the project are pointed at the workspace. A path that's written inside a file, as in a virtualenv or a CMake cache, isn't. A change to the project during the first clean run gets only a warning, since it may be the engineer's own edit.
 - **Is a timeout a catch?** SPEC.md only says that it's reported as a timeout. It's listed by itself, counts as neither caught nor missed, and doesn't change the exit code.
+- **What about a loop that runs out of memory or file size before the timeout?** Its tests failed, so it counts as caught. Running out of CPU time counts as a timeout.
 
 ## Rules that must always hold
 1. My own project is never touched.
@@ -10,3 +12,20 @@
 4. Every mutant gets exactly one verdict, and the report shows each change that the tests missed.
 5. An endless loop is reported as a timeout, and leaves no processes behind.
 6. A workspace differs from the snapshot by one small change, and by nothing that an earlier run left.
+
+## Other rules
+- Removing, replacing or linking to a linked file counts as a leak, since it can't be told from a change that was undone.
+- A test that damages the snapshot of a file that already has real copies ends the session, with exit code 2. So does a command that can't be started.
+- The tests have no input and no terminal. Their TMPDIR is private to the run, and they don't inherit variables whose names begin with STET_.
+- The first two rounds of clean runs have no timeout. If one fails, the last 4,000 bytes of its output are shown. All other output is discarded.
+- Processes that a run leaves behind are killed at once, and don't change its verdict.
+- Exit code 152 is how a shell reports the CPU limit, so it counts as a timeout.
+- No resource limit is raised above the one that linkmut was started with.
+- A workspace's folder has the project's name, at a new path for each run.
+- Copies keep their modes and modification times, except that their owner can always read them, set-id and sticky bits are dropped, and a time in the future becomes the snapshot's. Sockets, pipes and devices are left out, and hard links within the project become separate files.
+- A link that leaves the project still leads to the same place, which isn't watched for leaks. A link to a folder above the project is refused.
+- A path to an excluded file is pointed at the workspace too, where it's missing.
+- Files with a NUL byte and symbolic links are never mutated. By default, nor is a file that the command's first two words name.
+- A temporary folder inside the project is refused.
+- SIGINT, SIGTERM and SIGHUP stop the tests and remove the workspaces, and nothing is reported. After SIGKILL the tests still stop, but the linkmut-* folder stays.
+- For each leak, the report names at most ten files, and ten runs for each file.
