@@ -92,3 +92,14 @@ test "an altered file is newer than every other, even one from the future" {
   now = Clock.now().seconds()
   expect snapshot.entries.all(entry => entry.modified.seconds < now)
 }
+
+test "when the disk fails, so does the workspace, rather than being left incomplete" {
+  var snapshot = sample.take_snapshot(), workspace = Workspace("shop")
+  expected = contents("shop").map(line => line.replace("755 run", "755 altered"))
+  Fs.failing_changes = [each(0..40)]
+  workspace.prepare(edit snapshot, 1, Source { path: "run", contents: "altered".bytes }) catch _ {
+    return
+  }
+
+  expect contents("scratch/run-1/shop") == expected
+}
