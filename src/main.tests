@@ -159,3 +159,71 @@ test "whoever leaks and whenever, each mutant gets the verdict that it would get
     },
   )
 }
+
+// One source file of a project that's already built. With no `outcome`, it has no mutant.
+data Module { outcome: Outcome?, build_minutes: Minutes, can_build: Bool }
+Module is Json
+
+type Minutes = Int where 0 <= it <= 3
+type Modules = List<Module> where it.size <= 4 and it.any(module => module.outcome is not none)
+type FewJobs = Int where 1 <= it <= 3
+
+fn is_newer(path: Path, other: Path) -> Bool {
+  metadata = file_details.metadata(path, follow: false) else panic("it's in the project")
+  other_metadata = file_details.metadata(other, follow: false) else panic("it's in the project")
+  metadata.modified > other_metadata.modified
+}
+
+// As make does, this builds only what's newer than the last build.
+fn build_and_test() -> Bool {
+  var outcome = Outcome.passes
+  for index, module in json.decode<List<Module>>(io.read_text("plan")) {
+    path: Path = "./{index}.py"
+    if not is_newer(path, "stamp") { continue }
+    _ = tasks.sleep(module.build_minutes * 1m)
+    if not module.can_build { return false }
+    if io.read_text(path) == "False" { outcome = module.outcome else panic("it has a mutant") }
+  }
+
+  if outcome is :hangs { _ = tasks.sleep(24h) }
+  outcome is :passes
+}
+
+fn make_check(_name: Str) -> u8 {
+  if build_and_test() catch e { panic("no workspace: {e}") } { 0 } else { 1 }
+}
+
+test "however long a rebuild takes, and even if it fails, it decides no verdict" (
+  modules: Modules,
+  jobs: FewJobs,
+) with scenarios {
+  scenarios.run(
+    main,
+    autostart: false,
+    settings: ["TMPDIR=/tmp"],
+    other_programs: make_check,
+    () => {
+      for index, module in modules {
+        scenarios.write_file("p/{index}.py", if module.outcome is none { "pass" } else { "True" })
+      }
+
+      scenarios.write_file("p/plan", json.encode(modules))
+      scenarios.write_file("p/stamp", "")
+      ended = run_command("p -j {jobs} --timeout-factor 1 -- make")
+      if modules.any(module => module.outcome is not none and not module.can_build) {
+        expect ended.exit_code == 3 and ended.stdout == "" and ended.stderr.contains("rebuild")
+        return
+      }
+
+      for index, module in modules {
+        outcome = module.outcome else continue
+        if outcome is not :fails_test {
+          expect ended.stdout.contains("{outcome.verdict} {index}.py")
+        }
+      }
+
+      caught = modules.count(module => module.outcome == :fails_test)
+      expect ended.stdout.contains(": {caught} caught,")
+    },
+  )
+}
