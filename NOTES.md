@@ -2,8 +2,6 @@
 
 ## Open questions
 - **How far does "never touched" go?** SPEC.md asks for no sandbox, so the tests have the engineer's rights. Links, arguments and variables that lead into the project are pointed at the workspace. A path that's written inside a file, as in a virtualenv or a CMake cache, isn't. A change to the project during the first clean run gets only a warning, since it may be the engineer's own edit.
-- **Is a timeout a catch?** SPEC.md only says that it's reported as a timeout. It's listed by itself, counts as neither caught nor missed, and doesn't change the exit code.
-- **What about a loop that runs out of memory or file size before the timeout?** Its tests failed, so it counts as caught. Running out of CPU time counts as a timeout.
 
 ## Rules that must always hold
 1. My own project is never touched.
@@ -12,8 +10,11 @@
 4. Every mutant gets exactly one verdict, and the report shows each change that the tests missed.
 5. An endless loop is reported as a timeout, and leaves no processes behind.
 6. A workspace differs from the snapshot by one small change, and by nothing that an earlier run left.
+7. A mutant isn't called a timeout, or caught, just because its file's new date set off a rebuild.
 
 ## Other rules
+- A timeout is neither caught nor missed, and doesn't change the exit code. Running out of CPU time is a timeout, but a loop that fails first on the memory or file-size limit is caught.
+- The first and last clean runs keep the project's dates. In a mutant's run, only the altered file looks new.
 - Removing, replacing or linking to a linked file counts as a leak, since it can't be told from a change that was undone.
 - A test that damages the snapshot of a file that already has real copies ends the session, with exit code 2. So does a command that can't be started.
 - The tests have no input and no terminal. Their TMPDIR is private to the run, and they don't inherit variables whose names begin with STET_.

@@ -14,9 +14,8 @@ pub data Leak {
 
 // Takes note of a run that changed its real copies of the files at `paths`.
 pub fn Leak.trace_to(edit self, job: Job, paths: [Text]) {
+  if not @suspects.has(job) { return }
   for path in paths {
-    if @damaged.has(path) and @suspects.has(job) {
-      @sources.get_or_insert(path, []).push_unique(job)
-    }
+    if @damaged.has(path) { @sources.get_or_insert(path, []).push_unique(job) }
   }
 }

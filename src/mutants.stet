@@ -12,8 +12,9 @@ pub data Change { from: Size, to: Size, line: Size, column: Size, replacement: T
 // One change to one of a list of sources.
 pub data Mutant { source: Size, change: Change }
 
-// What a run tests: a mutant, or with none the unaltered project.
-pub type Job = Mutant?
+// What a run tests. With `redated` the project is unaltered too, but those sources are dated as a
+// mutant's file is, so a build tool rebuilds them.
+pub type Job = unaltered | redated(sources: List<Size>) | mutant(Mutant)
 
 // A comparison is both moved by one and flipped.
 table replacements_of_word(word: Str) -> Str {
@@ -126,7 +127,26 @@ pub fn Change.apply(self, contents: [u8]) -> List<u8> {
 }
 
 // Returns the altered file.
-pub fn Mutant.apply(self, sources: [Source]) -> Source {
+fn Mutant.apply(self, sources: [Source]) -> Source {
   original = sources[@source]
   Source { path: original.path, contents: @change.apply(original.contents) }
+}
+
+// Returns the job that shows what rebuilding costs, for any of the mutants.
+pub fn rebuild_job(mutants: [Mutant]) -> Job {
+  // It alters nothing, and gives a new date to exactly the sources that have a mutant.
+  claim result is :redated(indexes) and every index: Size {
+    indexes.has(index) == mutants.any(mutant => mutant.source == index)
+  }
+
+  :redated(Set.of(mutants.map(mutant => mutant.source)).keys())
+}
+
+// Returns the files that are written anew for a run, and so look newer than all the others.
+pub fn Job.new_files(self, sources: [Source]) -> List<Source> {
+  match self {
+    :unaltered => []
+    :redated(indexes) => indexes.map(index => sources[index])
+    :mutant(mutant) => [mutant.apply(sources)]
+  }
 }

@@ -63,7 +63,7 @@ fn and_more(count: Size) -> Text {
 fn list_jobs(prefix: Str, jobs: [Job], sources: [Source]) -> Text {
   var text = ""
   for job in jobs.first_items(max_shown) {
-    name = if job is some(mutant) { describe(mutant, sources) } else { "the unaltered project" }
+    name = if job is :mutant(mutant) { describe(mutant, sources) } else { "the unaltered project" }
     text.add("  {prefix} {name}\n")
   }
 
@@ -109,6 +109,10 @@ pub fn clean_run_failure(failure: CleanRunFailed) -> Text {
       "\nThey passed at first, so they may be flaky, or share a port or a file outside the project."
     )
     text.add("\nIf they can't run side by side, try --jobs 1.")
+  }
+
+  if failure.run.was_redated {
+    text.add("\nOr a rebuild may be failing: this time the files to mutate had new dates.")
   }
 
   for line in failure.run.output.lines() { text.add("\n  | {line}") }

@@ -1,5 +1,5 @@
 import ./leaks { Leak }
-import ./mutants { Source }
+import ./mutants { Job, Source }
 import ./session { Findings }
 import ./stamps { Damage }
 import ./verdicts { CleanRunFailed, Run, Verdict }
@@ -44,9 +44,15 @@ test "a failed clean run is shown with its output" {
     """
 }
 
+test "a rebuild is suspected only if the run had new dates" {
+  was_redated = each(false, true)
+  run = Run { ending: :exited(2), was_redated }
+  expect clean_run_failure(CleanRunFailed { run, passes: 1 }).contains("rebuild") == was_redated
+}
+
 test "a leak is shown with the suspect that did it again, or else with all of them" {
   sources: List<Source> = [Source { path: "a.c", contents: "a++; b--; c++".bytes }]
-  found = mutants.find(sources)
+  found = mutants.find(sources).map(mutant => Job.mutant(mutant))
   damaged = Map.of_pairs([(copy "log", Damage.written), (copy "run", Damage.mode)])
   var leak = Leak { damaged, suspects: [found[0], found[1]] }
   leak.trace_to(found[1], ["log", "other"])

@@ -78,7 +78,7 @@ fn Runner.run_each(edit self, jobs: [Job], timeout: Duration?) -> List<Run> {
   var schedule = Schedule(jobs.size, @setup.max_running), last_progress = Clock.monotonic()
   loop {
     if schedule.results() is some(runs) { return runs }
-    if jobs[0] is not none and Clock.monotonic() - last_progress >= progress_interval {
+    if jobs[0] is :mutant(_) and Clock.monotonic() - last_progress >= progress_interval {
       io.print_error("tested {schedule.states.count(state => state is :done(_))} of {jobs.size}")
       last_progress = Clock.monotonic()
     }
@@ -98,11 +98,7 @@ fn Runner.start_waiting(edit self, edit schedule: Schedule, jobs: [Job], timeout
   while schedule.start_next() is some(job) {
     var workspace = @idle.pop() else Workspace(@setup.project_name)
     @runs_started += 1
-    workspace.prepare(
-      edit @snapshot,
-      @runs_started,
-      jobs[job].map(mutant => mutant.apply(@sources)),
-    )
+    workspace.prepare(edit @snapshot, @runs_started, jobs[job].new_files(@sources))
     ready.push((job, workspace))
   }
 
@@ -141,7 +137,8 @@ fn Runner.finish(
   @idle.push(active.workspace)
   damaged = @snapshot.find_damage()
   if damaged.is_empty() {
-    schedule.accept(job, Run { ending: ending_of(status), time, output })
+    was_redated = jobs[job] is :redated(_)
+    schedule.accept(job, Run { ending: ending_of(status), time, output, was_redated })
     for edit leak in @leaks { leak.trace_to(jobs[job], changed_copies) }
   } else {
     @repair(damaged, schedule.throw_out_running().map(thrown_out => jobs[thrown_out]))

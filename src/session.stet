@@ -67,24 +67,25 @@ fn run_in(scratch_path: Path, top: io.Folder, real_top: Str, plan: Plan) -> Find
   }
 
   var runner = Runner(setup, snapshot, sources)
-  var clean_runs = runner.run_all([none], timeout: none)
+  var clean_runs = runner.run_all([:unaltered], timeout: none)
   if project.find_change(top, listed, plan.excluded) is some(path) { warn_of_change(path) }
   verdicts.check_clean(clean_runs)
 
   // These run side by side as the mutants will, to find tests that get in each other's way and to
-  // see how slow they are under that load.
-  side_by_side = List<Job>.filled(min(plan.max_running, found.size), none)
+  // see how slow they are under that load. They also rebuild as the mutants will, so that a slow or
+  // broken build isn't taken for a mutant's doing.
+  side_by_side = List<Job>.filled(min(plan.max_running, found.size), mutants.rebuild_job(found))
   clean_runs += runner.run_all(side_by_side, timeout: none)
   verdicts.check_clean(clean_runs)
 
   timeout = verdicts.timeout(clean_runs, plan.timeout_factor)
   count = found.size.with_noun("mutant", "mutants")
   io.print_error("testing {count}, with a timeout of {timeout.round_up(100ms)}")
-  mutant_runs = runner.run_all(found.map(mutant => some(mutant)), timeout)
+  mutant_runs = runner.run_all(found.map(mutant => Job.mutant(mutant)), timeout)
 
   // If a mutant broke something outside its workspace, such as a database, later ones failed for
   // that reason alone.
-  clean_runs += runner.run_all([none], timeout)
+  clean_runs += runner.run_all([:unaltered], timeout)
   Findings {
     sources,
     mutants: found,

@@ -12,7 +12,7 @@ const linked: Text = "run-1/shop/src/a.c"
 
 fn start_run(edit snapshot: Snapshot, number: Int) -> Workspace {
   var workspace = Workspace("shop")
-  workspace.prepare(edit snapshot, number, none)
+  workspace.prepare(edit snapshot, number, [])
   stamps.wait_for_tick(snapshot.scratch)
   workspace
 }
@@ -55,7 +55,7 @@ test "a leak is found and repaired, and its repeat changes only a real copy" {
   // Linking and unlinking the damaged file for another run mustn't hide the damage.
   var second = start_run(edit snapshot, 2)
   _ = second.clean(snapshot)
-  second.prepare(edit snapshot, 3, Source { path: "src/a.c", contents: [] })
+  second.prepare(edit snapshot, 3, [Source { path: "src/a.c", contents: [] }])
   damaged = snapshot.find_damage()
   expect damaged == Map.of_pairs([(copy "src/a.c", harm.damage)])
 

@@ -2,8 +2,9 @@
 
 pub type Ending = exited(Int) | killed(Int) | needs_terminal | timed_out
 
-// `output` is the end of what the tests printed, if that was kept.
-pub data Run { ending: Ending, time: Duration = 0s, output: Text = "" }
+// `output` is the end of what the tests printed, if that was kept. `was_redated` is true of a clean
+// run whose sources had new dates.
+pub data Run { ending: Ending, time: Duration = 0s, output: Text = "", was_redated: Bool = false }
 
 pub type Verdict = caught | missed | timeout
 

@@ -4,7 +4,7 @@ import file_details
 import ./disk
 import ./links
 import ./mutants { Source }
-import ./project
+import ./project { Entry }
 import ./snapshot { Snapshot }
 import ./stamps { Stamp }
 
@@ -29,18 +29,19 @@ pub fn Workspace.temp_folder(self) -> Text { "{@top()}.tmp" }
 pub fn Workspace.log(self) -> Text { "{@top()}.log" }
 fn Workspace.place_of(self, path: Str) -> Text { project.join(@top(), path) }
 
-// Fills a new or cleaned workspace, with `altered` in place of the file that has its path.
-pub fn Workspace.prepare(edit self, edit snapshot: Snapshot, run_number: Int, altered: Source?) {
+// Fills a new or cleaned workspace, with `new_files` in place of those that have their paths.
+pub fn Workspace.prepare(edit self, edit snapshot: Snapshot, run_number: Int, new_files: [Source]) {
   old_home = @home()
   @run_number = run_number
   @copies.clear()
   if not @present.is_empty() { snapshot.scratch.rename(old_home, @home(), durable: false) }
   disk.make_folder(snapshot.scratch, @temp_folder())
 
+  new_contents = Map.of(new_files, file => (file.path, file.contents))
   for index in 0..snapshot.entries.size {
     entry = snapshot.entries[index]
-    if altered is some(source) and source.path == entry.path {
-      @swap_in(edit snapshot, source, entry.mode)
+    if new_contents.get(entry.path) is some(contents) {
+      @swap_in(edit snapshot, entry, contents)
     } else if not @present.has(entry.path) {
       place = @place_of(entry.path)
       match entry.kind {
@@ -65,13 +66,13 @@ pub fn Workspace.prepare(edit self, edit snapshot: Snapshot, run_number: Int, al
   }
 }
 
-// The altered file has to be a new one. Writing to the link would alter every workspace.
-fn Workspace.swap_in(self, edit snapshot: Snapshot, altered: Source, mode: project.Mode) {
-  place = @place_of(altered.path)
-  if @present.has(altered.path) { snapshot.unlink(altered.path, place) }
+// The file has to be a new one. Writing to the link, or dating it, would alter every workspace.
+fn Workspace.swap_in(self, edit snapshot: Snapshot, entry: Entry, contents: [u8]) {
+  place = @place_of(entry.path)
+  if @present.has(entry.path) { snapshot.unlink(entry.path, place) }
   file = snapshot.scratch.create_new(place, replacing: none)
-  file.add(altered.contents)
-  file_details.set_metadata(file, mode: mode)
+  file.add(contents)
+  file_details.set_metadata(file, mode: entry.mode)
   file.close()
 }
 

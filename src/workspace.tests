@@ -12,7 +12,7 @@ fn link_count(path: Path) -> Int? { file_details.metadata(path, follow: false)?.
 test "a workspace looks like the project, and is linked to the snapshot alone" {
   var snapshot = sample.take_snapshot()
   var workspace = Workspace("shop")
-  workspace.prepare(edit snapshot, 1, none)
+  workspace.prepare(edit snapshot, 1, [])
   expect contents("scratch/run-1/shop") == contents("shop")
   expect io.is_same_file("scratch/run-1/shop/src/a.c", "scratch/snapshot/src/a.c")
   expect link_count("shop/src/a.c") == 1
@@ -21,16 +21,16 @@ test "a workspace looks like the project, and is linked to the snapshot alone" {
 test "an altered file is in one workspace, for one run" {
   var snapshot = sample.take_snapshot()
   var first = Workspace("shop"), second = Workspace("shop")
-  first.prepare(edit snapshot, 1, none)
-  second.prepare(edit snapshot, 2, none)
+  first.prepare(edit snapshot, 1, [])
+  second.prepare(edit snapshot, 2, [])
   _ = first.clean(snapshot)
-  first.prepare(edit snapshot, 3, Source { path: "run", contents: "altered".bytes })
+  first.prepare(edit snapshot, 3, [Source { path: "run", contents: "altered".bytes }])
   expect contents("scratch/run-3/shop")
     == contents("shop").map(line => line.replace("755 run", "755 altered"))
   expect contents("scratch/run-2/shop") == contents("shop")
 
   _ = first.clean(snapshot)
-  first.prepare(edit snapshot, 4, none)
+  first.prepare(edit snapshot, 4, [])
   expect contents("scratch/run-4/shop") == contents("shop")
   expect snapshot.find_damage().is_empty()
 }
@@ -73,13 +73,13 @@ test "nothing that one run leaves is there for the next" (messes: List<Mess>) {
   var snapshot = sample.take_snapshot()
   original = contents("shop")
   var workspace = Workspace("shop")
-  workspace.prepare(edit snapshot, 1, none)
+  workspace.prepare(edit snapshot, 1, [])
   for mess in messes {
     make(mess, snapshot.scratch.subfolder("run-1")) catch _ {}  // An earlier one may be in its way.
   }
 
   _ = workspace.clean(snapshot)
-  workspace.prepare(edit snapshot, 2, none)
+  workspace.prepare(edit snapshot, 2, [])
   expect contents("scratch/run-2/shop") == original and contents("shop") == original
   expect io.list_names("scratch") == ["reserve", "run-2", "snapshot"]
   expect io.list_names("scratch/run-2") == ["shop", "shop.tmp"]
@@ -97,7 +97,7 @@ test "when the disk fails, so does the workspace, rather than being left incompl
   var snapshot = sample.take_snapshot(), workspace = Workspace("shop")
   expected = contents("shop").map(line => line.replace("755 run", "755 altered"))
   Fs.failing_changes = [each(0..40)]
-  workspace.prepare(edit snapshot, 1, Source { path: "run", contents: "altered".bytes }) catch _ {
+  workspace.prepare(edit snapshot, 1, [Source { path: "run", contents: "altered".bytes }]) catch _ {
     return
   }
 

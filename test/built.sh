@@ -65,3 +65,15 @@ missed b.sh:1:14: `-eq` to `-ne`
 
 2 mutants: 0 caught, 2 missed, 0 timed out
 END
+
+# Each run in turn lists what looks new: alone, side by side, the two mutants, and the last.
+echo 'c() { :; }' > shop/c.sh
+touch shop/stamp
+linkmut 1 shop -j 1 -- sh -c 'echo new: $(find . -newer stamp -type f | sort) >> "$HERE/dates"'
+diff - dates <<'END' || fail "wrong dates"
+new:
+new: ./a.sh ./b.sh
+new: ./a.sh
+new: ./b.sh
+new:
+END
