@@ -77,3 +77,14 @@ new: ./a.sh
 new: ./b.sh
 new:
 END
+
+# If one source is generated from another, a mutant of the other sets off that step too.
+generated_from() {
+  touch -d '2 hours ago' "shop/$2"
+  touch -d '1 hour ago' "shop/$1"
+  linkmut 3 shop -j 1 -- sh -c "if [ $2 -nt $1 ]; then echo no generator; exit 127; fi"
+  expect_text err rebuild
+}
+
+generated_from b.sh a.sh
+generated_from a.sh b.sh
