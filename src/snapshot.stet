@@ -109,6 +109,19 @@ fn Snapshot.allow_for_relinking(edit self, path: Str, before: Stamp?) {
   expected = expected.after_relinking(before, after)
 }
 
+// Returns a date for each of `paths` that's newer than any in the snapshot. The oldest file gets
+// the newest date, so that if one of them was generated from another, it's out of date too.
+pub fn Snapshot.new_dates(self, paths: Set<Text>) -> Map<Text, system.FileTime> {
+  var dates = Map<Text, system.FileTime>()
+  now = stamps.touch(@scratch).moment()
+  files = @entries.filter(entry => paths.has(entry.path))
+  for rank, file in files.sorted_by(entry => entry.modified) {
+    dates[file.path] = system.FileTime.of(now - rank * 1us)
+  }
+
+  dates
+}
+
 // Gives a workspace a real copy, and returns its stamp.
 pub fn Snapshot.copy_to(self, entry: Entry, place: Str) -> Stamp {
   disk.copy_file(@scratch.open(in_snapshot(entry.path)), @scratch, place, entry)

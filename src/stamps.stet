@@ -73,7 +73,8 @@ pub fn wait_for_tick(scratch: io.Folder) {
   while touch(scratch) == first and tasks.sleep(1ms) is :woke {}
 }
 
-fn touch(scratch: io.Folder) -> FileTime {
+// Returns the time by the file system's clock, which may lag behind the real one.
+pub fn touch(scratch: io.Folder) -> FileTime {
   file_details.set_metadata(scratch, mode: 0o700)
   file_details.metadata_of(scratch).changed
 }

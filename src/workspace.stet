@@ -38,10 +38,11 @@ pub fn Workspace.prepare(edit self, edit snapshot: Snapshot, run_number: Int, ne
   disk.make_folder(snapshot.scratch, @temp_folder())
 
   new_contents = Map.of(new_files, file => (file.path, file.contents))
+  new_dates = snapshot.new_dates(Set.of(new_contents.keys()))
   for index in 0..snapshot.entries.size {
     entry = snapshot.entries[index]
     if new_contents.get(entry.path) is some(contents) {
-      @swap_in(edit snapshot, entry, contents)
+      @swap_in(edit snapshot, Entry { ..entry, modified: new_dates[entry.path] }, contents)
     } else if not @present.has(entry.path) {
       place = @place_of(entry.path)
       match entry.kind {
@@ -72,7 +73,7 @@ fn Workspace.swap_in(self, edit snapshot: Snapshot, entry: Entry, contents: [u8]
   if @present.has(entry.path) { snapshot.unlink(entry.path, place) }
   file = snapshot.scratch.create_new(place, replacing: none)
   file.add(contents)
-  file_details.set_metadata(file, mode: entry.mode)
+  file_details.set_metadata(file, mode: entry.mode, modified: entry.modified)
   file.close()
 }
 
