@@ -37,6 +37,9 @@ END
   touch -d '1 hour ago' shop/* shop
 }
 
+# The ctime shows a change of any kind, even a new hard link.
+describe_project() { find shop -printf '%p %i %n %m %s %T@ %C@\n'; }
+
 # shop_test COMMANDS: returns a test command that runs COMMANDS, and then the shop's tests.
 shop_test() { echo ". ./rules.sh; $1"'
 is_cheap "$(cat price)" && is_free 0'; }

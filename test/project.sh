@@ -15,8 +15,6 @@ ln -s shop alias
 mkfifo shop/pipe
 touch "shop/$(printf 'not \377 UTF-8\nand two lines')"
 
-# The ctime shows a change of any kind, even a new hard link.
-describe_project() { find shop -printf '%p %i %n %m %s %T@ %C@\n'; }
 describe_project > before
 
 vandal='grep -q shared outside/file && [ -e not\ * ] || exit 1

@@ -1,0 +1,49 @@
+#!/bin/sh
+# A project whose files hold its own absolute path, as a virtual environment's do.
+set -eu
+. "$(dirname "$0")/helpers.sh"
+P=$(pwd -P)/shop
+rules='is_cheap() { [ "$1" -lt 10 ]; }'
+checks='is_cheap 9 && ! is_cheap 10'
+
+new_shop() {
+  rm -rf shop
+  mkdir -p shop/.env
+  echo "$rules" > shop/rules.sh
+}
+
+# catches_both COMMAND...: the tests catch both mutants, and nothing in the project changes.
+catches_both() {
+  describe_project > before
+  linkmut 0 shop -j 2 -- "$@"
+  [ "$(cat out)" = '2 mutants: 2 caught, 0 missed, 0 timed out' ] || fail "wrong report"
+  describe_project | diff before -
+}
+
+new_shop
+echo "$P" > shop/.env/where
+catches_both sh -c 'd=$(cat .env/where); . "$d/rules.sh"; touch "$d/cache"; '"$checks"
+
+new_shop
+printf '#!/bin/sh\n. "$(dirname "$0")/../rules.sh"; %s\n' "$checks" > shop/.env/run
+echo "#!$P/.env/run" > shop/.env/check
+chmod +x shop/.env/run shop/.env/check
+catches_both .env/check
+
+new_shop
+printf 'top=%s\n%s\n' "$P" "$rules" > shop/rules.sh
+catches_both sh -c '. ./rules.sh; touch "$top/cache"; '"$checks"
+linkmut 0 shop --list
+diff - out <<'END'
+rules.sh:2:21: `-lt` to `-le`
+rules.sh:2:21: `-lt` to `-gt`
+END
+
+# The report has the engineer's own columns and text.
+new_shop
+echo "top='$P'; $rules # $P" > shop/rules.sh
+linkmut 1 shop -- sh -c '. ./rules.sh; [ "$top" = "$(pwd -P)" ] && is_cheap 9'
+expect_verdicts <<END
+missed rules.sh:1:$((${#P} + 29)): \`-lt\` to \`-le\`
+END
+expect_text out "-le 10 ]; } # $(printf %.40s "$P")"
