@@ -1,7 +1,7 @@
 # Notes
 
 ## Open questions
-- **How far does "never touched" go?** SPEC.md asks for no sandbox, so the tests have the engineer's rights. Links, arguments and variables that lead into the project are pointed at the workspace. A path that's written inside a file, as in a virtualenv or a CMake cache, isn't. A change to the project during the first clean run gets only a warning, since it may be the engineer's own edit.
+None.
 
 ## Rules that must always hold
 1. My own project is never touched.
@@ -9,8 +9,9 @@
 3. A run that overlapped a leak is thrown out, and repeated after the repair.
 4. Every mutant gets exactly one verdict, and the report shows each change that the tests missed.
 5. An endless loop is reported as a timeout, and leaves no processes behind.
-6. A workspace differs from the snapshot by one small change, and by nothing that an earlier run left.
+6. A workspace differs from the snapshot by one small change, by the paths that lead to it in place of the project, and by nothing that an earlier run left.
 7. A mutant isn't called a timeout, or caught, just because its file's new date set off a rebuild.
+8. Tests that follow my project's real path from one of its text files reach their own workspace, and never my project or another run's workspace.
 
 ## Other rules
 - A timeout is neither caught nor missed, and doesn't change the exit code. Running out of CPU time is a timeout, but a loop that fails first on the memory or file-size limit is caught.
@@ -26,6 +27,9 @@
 - A workspace's folder has the project's name, at a new path for each run.
 - Copies keep their modes and modification times, except that their owner can always read them, set-id and sticky bits are dropped, and a time in the future becomes the snapshot's. Sockets, pipes and devices are left out, and hard links within the project become separate files.
 - A link that leaves the project still leads to the same place, which isn't watched for leaks. A link to a folder above the project is refused.
+- A path stands whole if it's between separators, which are a space, a tab, a newline and any of `:=,;'"()<>|&`. A slash may follow it, and slashes or an option such as `-I` may come first. In a file, it also counts right after `#!`, and before a carriage return.
+- A file with the project's path keeps its other bytes, its mode and its date. A test's change to it reaches no other run, and isn't a leak.
+- A mutant is made from my own file, and then the paths in it are pointed at the workspace. So a path that the mutant itself breaks stays as the mutant has it. `--list` and the report give my own file's lines, columns and text.
 - A path to an excluded file is pointed at the workspace too, where it's missing.
 - Files with a NUL byte and symbolic links are never mutated. By default, nor is a file that the command's first two words name.
 - A temporary folder inside the project is refused.

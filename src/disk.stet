@@ -9,12 +9,17 @@ pub fn make_folder(scratch: io.Folder, path: Str) {
   scratch.make_folders(path, mode: 0o700, durable: false)
 }
 
-// Makes a real copy at `to`, with the mode and the time of `like`.
-pub fn copy_file(from: io.File, scratch: io.Folder, to: Str, like: Entry) {
-  file = scratch.create_new(to, replacing: none)
-  from.read_with(chunk => file.add(chunk))
+// Makes a new file for `fill` to write, with the mode and the time of `like`.
+pub fn create_file(scratch: io.Folder, path: Str, like: Entry, fill: fn(io.File) fails io.Error) {
+  file = scratch.create_new(path, replacing: none)
+  fill(file)
   file_details.set_metadata(file, mode: like.mode, modified: like.modified)
   file.close()
+}
+
+// Makes a real copy at `to`.
+pub fn copy_file(from: io.File, scratch: io.Folder, to: Str, like: Entry) {
+  create_file(scratch, to, like, file => from.read_with(chunk => file.add(chunk)))
 }
 
 // Removes whatever is at `path`, even if a test has left read-only folders in it. An endless loop

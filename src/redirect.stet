@@ -1,6 +1,6 @@
 // Points absolute paths to the project at a workspace instead. Otherwise a command such as
-// $PWD/check.sh, or a variable such as PYTHONPATH, would have the tests use the engineer's own
-// files.
+// $PWD/check.sh, a variable such as PYTHONPATH or a file of a virtual environment would have the
+// tests use the engineer's own files.
 import io
 import system
 
@@ -49,11 +49,114 @@ pub fn Redirect.apply(self, text: Str, workspace: Str) -> Text {
 
 // Whether `path` stands whole at `at`, and isn't a part of some other name.
 fn is_path_at(text: [u8], at: Size, path: [u8]) -> Bool {
-  rest = text[at..].strip_prefix(path) else return false
-  if rest.first() is some(next) and next != '/' and not separators.has(next) { return false }
-  start = (text[..at].find_last_where(byte => separators.has(byte)) else -1) + 1
-  before = text[start..at]
+  after = text[at..].strip_prefix(path) else return false
+  may_precede_path(text[..at]) and may_follow_path(after)
+}
 
+fn may_precede_path(before: [u8]) -> Bool {
   // An option's letter may come first, as in -I/path, and so may the slashes of file:///path.
-  before.all(byte => byte == '/') or (before.size == 2 and before[0] == '-')
+  if before.last_items(2) is ['-', _] and is_between_words(before[..before.size - 2]) {
+    return true
+  }
+
+  last = before.find_last_where(byte => byte != '/') else return true
+  separators.has(before[last])
+}
+
+fn is_between_words(before: [u8]) -> Bool {
+  last = before.last() else return true
+  separators.has(last)
+}
+
+fn may_follow_path(after: [u8]) -> Bool {
+  next = after.first() else return true
+  next == '/' or separators.has(next)
+}
+
+// The project's real path, which is the only spelling that's redirected inside its files.
+pub type ProjectPath { bytes: List<u8> } where not bytes.is_empty()
+
+pub fn ProjectPath.new(real_top: Str) -> ProjectPath {
+  ProjectPath { bytes: system.raw_name_bytes(real_top) }
+}
+
+// A file also has #! lines, and lines that end with a carriage return.
+fn ProjectPath.is_whole_at(self, text: [u8], at: Size) -> Bool {
+  before = text[..at]
+  after = text[at..].strip_prefix(@bytes) else return false
+  (may_precede_path(before) or before.ends_with("#!"))
+    and (may_follow_path(after) or after.starts_with("\r"))
+}
+
+fn ProjectPath.find(self, text: [u8], from: Size) -> Size? {
+  require from <= text.size
+
+  // It finds the first place where the path stands whole, and passes over none.
+  claim if result is some(at) {
+    from <= at <= text.size - @bytes.size and @is_whole_at(text, at)
+  }
+
+  claim every at in from..(result else text.size) { not @is_whole_at(text, at) }
+
+  var next = from
+  loop {
+    invariant every at in from..next { not @is_whole_at(text, at) }
+
+    prove every at in next..text.size {
+      if @is_whole_at(text, at) { appears_at(text[next..], @bytes, at - next) }
+    }
+
+    next += try text[next..].find_bytes(@bytes)
+    if @is_whole_at(text, next) { return next }
+    next += 1
+  }
+}
+
+// Returns a text file's contents with `workspace` wherever the path stands whole.
+pub fn ProjectPath.redirect(self, text: [u8], workspace: Str) -> List<u8> {
+  replacement = system.raw_name_bytes(workspace)
+  var redirected = List<u8>(), copied = 0
+  while @find(text, copied) is some(at) {
+    redirected.extend(text[copied..at])
+    redirected.extend(replacement)
+    copied = at + @bytes.size
+  }
+
+  redirected.extend(text[copied..])
+  redirected
+}
+
+// Whether the path stands whole in the file, and the file has no NUL byte.
+pub fn ProjectPath.is_in_text_file(self, file: io.File) -> Bool {
+  var at: Size = 0, pending = List<u8>(), is_found = false
+  while file.next_at(edit at) is some(chunk) {
+    if chunk.has(0) { return false }
+    is_found = is_found or @find(@next_piece(edit pending, chunk), 0) is not none
+  }
+
+  is_found or @find(pending, 0) is not none
+}
+
+// Copies a text file as `redirect` would, but without holding all of it in memory.
+pub fn ProjectPath.redirect_file(
+  self,
+  file: io.File,
+  workspace: Str,
+  add: fn([u8]) fails io.Error,
+) {
+  var pending = List<u8>()
+  file.read_with(chunk => add(@redirect(@next_piece(edit pending, chunk), workspace)))
+  add(@redirect(pending, workspace))
+}
+
+// Adds `chunk` to `pending`, and takes out as much as can be searched by itself. That ends with a
+// separator which the path doesn't have, so it can't split the path or change whether it's whole.
+fn ProjectPath.next_piece(self, edit pending: List<u8>, chunk: [u8]) -> List<u8> {
+  last = chunk.find_last_where(byte => separators.has(byte) and not @bytes.has(byte)) else {
+    pending.extend(chunk)
+    return []
+  }
+
+  pending.extend(chunk[..last + 1])
+  replace(edit pending, copy chunk[last + 1..])
 }

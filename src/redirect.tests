@@ -23,3 +23,51 @@ test "a path through a link is found too" with Fs, Disk, FileInfo, FileControl =
   expect Redirect("/here/shop", ["/bin:/here/alias/src", "/here/shop/"]).spellings
     == ["/here/shop", "/here/alias"]
 }
+
+fn in_file(text: [u8]) -> List<u8> { ProjectPath("/my/shop").redirect(text, "/copy") }
+
+test "in a file, the path also counts after #! and before a carriage return" {
+  expect in_file("#!/my/shop/sh\r\n/my/shop\r\n") == "#!/copy/sh\r\n/copy\r\n".bytes
+  text = each("#!/my/shop-old", "#!/mnt/my/shop", "#/my/shop", "a-I/my/shop", "/my/sho")
+  expect in_file(text) == text.bytes
+}
+
+test "a file and both paths may have bytes that aren't UTF-8" {
+  odd: List<u8> = [0xff]
+  name = system.decode_file_name(odd)
+  expect ProjectPath("/{name}").redirect(concat([odd, "=/", odd]), "/copy/{name}")
+    == concat([odd, "=/copy/", odd])
+}
+
+table Word | text: Str {
+  path     | "/a a/a"
+  half     | "/a a"
+  slash    | "/"
+  letter   | "a"
+  dash     | "-"
+  space    | " "
+  newline  | "\n"
+}
+
+test "a file is redirected as an argument is, however it's cut into chunks" (
+  words: List<Word>,
+  cut: u8,
+) {
+  text = words.map(word => word.text).join("")
+  path = ProjectPath(Word.path.text)
+  var pending = List<u8>(), copied = List<u8>()
+  for chunk in text.bytes.chunks(Int(cut) % 8 + 1) {
+    copied += path.redirect(path.next_piece(edit pending, chunk), "/copy")
+  }
+
+  expect copied + path.redirect(pending, "/copy")
+    == Redirect { spellings: [Word.path.text] }.apply(text, "/copy").bytes
+}
+
+test "a large file is searched to its end" with Fs, Disk, FileInfo, FileControl = FakeDisk.new() {
+  path = ProjectPath("/my/shop")
+  filler = "a ".repeat(600_000)
+  io.save("text", "{filler}/my/shop")
+  io.save("binary", "/my/shop {filler}\0")
+  expect path.is_in_text_file(io.open("text")) and not path.is_in_text_file(io.open("binary"))
+}

@@ -96,7 +96,7 @@ fn Runner.run_each(edit self, jobs: [Job], timeout: Duration?) -> List<Run> {
 fn Runner.start_waiting(edit self, edit schedule: Schedule, jobs: [Job], timeout: Duration?) {
   var ready = List<(Size, Workspace)>()
   while schedule.start_next() is some(job) {
-    var workspace = @idle.pop() else Workspace(@setup.project_name)
+    var workspace = @idle.pop() else Workspace(@setup.project_name, @setup.scratch_path)
     @runs_started += 1
     workspace.prepare(edit @snapshot, @runs_started, jobs[job].new_files(@sources))
     ready.push((job, workspace))
@@ -105,9 +105,9 @@ fn Runner.start_waiting(edit self, edit schedule: Schedule, jobs: [Job], timeout
   if not ready.is_empty() { stamps.wait_for_tick(@snapshot.scratch) }
   for (job, workspace) in take ready {
     places = Places {
-      workspace: @absolute(workspace.top()),
-      temp_folder: @absolute(workspace.temp_folder()),
-      log: if timeout is none { @absolute(workspace.log()) } else { none },
+      workspace: workspace.absolute(workspace.top()),
+      temp_folder: workspace.absolute(workspace.temp_folder()),
+      log: if timeout is none { workspace.absolute(workspace.log()) } else { none },
     }
 
     @active[job] = Active { workspace, started: Clock.monotonic(), has_log: places.log is not none }
@@ -116,8 +116,6 @@ fn Runner.start_waiting(edit self, edit schedule: Schedule, jobs: [Job], timeout
     }
   }
 }
-
-fn Runner.absolute(self, path: Str) -> Text { "{@setup.scratch_path}/{path}" }
 
 // Keeps a run that has ended, unless anything has damaged the snapshot by now.
 fn Runner.finish(

@@ -4,8 +4,10 @@ import io
 import system { FakeDisk }
 import ./links
 import ./project
+import ./redirect { ProjectPath }
 import ./selection { Patterns }
 import ./snapshot { Snapshot }
+import ./workspace { Workspace }
 
 // The disk enforces modes, as a real one does for anyone but root.
 pub fn disk() -> FakeDisk {
@@ -23,8 +25,11 @@ pub fn take_snapshot() -> Snapshot {
   links.create(top, "latest", "src/b.c")
   file_details.set_metadata(top, "run", mode: 0o755)
   file_details.set_metadata(top, "data/fixed", mode: 0o555)
-  Snapshot.create(top, project.list(top, Patterns([])), io.Folder.open_or_create("scratch"))
+  scratch = io.Folder.open_or_create("scratch")
+  Snapshot.create(top, ProjectPath("/here/shop"), project.list(top, Patterns([])), scratch)
 }
+
+pub fn new_workspace() -> Workspace { Workspace("shop", "/here/scratch") }
 
 // Returns a line for each name below `path`, with its mode and what it holds.
 pub fn contents(path: Str) -> List<Text> {

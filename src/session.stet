@@ -7,6 +7,7 @@ import ./links
 import ./leaks { Leak }
 import ./mutants { Job, Mutant, Source }
 import ./project { Entry }
+import ./redirect { ProjectPath }
 import ./runner { Runner, Setup }
 import ./selection { Patterns, Selection }
 import ./snapshot { Snapshot }
@@ -51,7 +52,8 @@ fn run_in(scratch_path: Path, top: io.Folder, real_top: Str, plan: Plan) -> Find
   listed = project.list(top, plan.excluded)
   var entries = copy listed
   links.retarget(edit entries, real_top)
-  snapshot = Snapshot.create(top, entries, io.Folder.open_to_edit(scratch_path))
+  scratch = io.Folder.open_to_edit(scratch_path)
+  snapshot = Snapshot.create(top, ProjectPath(real_top), entries, scratch)
 
   sources = project.read_sources(snapshot.files(), snapshot.entries, plan.selection)
   found = mutants.find(sources)
@@ -94,7 +96,7 @@ fn run_in(scratch_path: Path, top: io.Folder, real_top: Str, plan: Plan) -> Find
   }
 }
 
-// The tests may know the project's path from one of its files, such as a build cache. But the
+// The tests may know the project's path from a binary file, or from one outside it. But the
 // engineer is free to keep editing, so this can only be a warning.
 fn warn_of_change(path: Str) {
   advice = "Unless you did that, the tests reach it by an absolute path."

@@ -8,6 +8,7 @@ import system
 import tasks
 import ./disk
 import ./project { Entry }
+import ./redirect { ProjectPath }
 import ./stamps { Damage, Stamp }
 
 pub type Snapshot {
@@ -15,6 +16,9 @@ pub type Snapshot {
   pub readonly scratch: io.Folder,
   pub readonly entries: List<Entry>,
   folders: Set<Text>,
+  pub readonly project_path: ProjectPath,
+  // The text files that have the project's path in them. Each run gets its own version of these.
+  pub readonly redirected: Set<Text>,
   // What each file's stamp is, unless a test has touched it.
   expected: Map<Text, Stamp> = Map(),
   reserve_stamps: Map<Text, Stamp> = Map(),
@@ -28,6 +32,7 @@ fn in_reserve(path: Str) -> Text { project.join("reserve", path) }
 // Copies the project's files. They're never linked to, since even that would change them.
 pub fn Snapshot.create(
   top: io.Folder,
+  take project_path: ProjectPath,
   take entries: List<Entry>,
   take scratch: io.Folder,
 ) -> Snapshot {
@@ -39,7 +44,7 @@ pub fn Snapshot.create(
     if entry.modified > now { entry.modified = now }
   }
 
-  var folders = Set<Text>(), reserve_stamps = Map<Text, Stamp>()
+  var folders = Set<Text>(), redirected = Set<Text>(), reserve_stamps = Map<Text, Stamp>()
   for entry in entries {
     if not tasks.yield_now() { fail top.error(entry.path, :canceled) }
     match entry.kind {
@@ -52,6 +57,9 @@ pub fn Snapshot.create(
         disk.copy_file(top.open(entry.path), scratch, in_reserve(entry.path), entry)
         reserve_stamps[entry.path] = stamps.read_existing(scratch, in_reserve(entry.path))
         copy_from_reserve(scratch, entry)
+        if project_path.is_in_text_file(scratch.open(in_reserve(entry.path))) {
+          redirected.add(entry.path)
+        }
       }
       :link(_) => {}  // Each workspace makes its own.
     }
@@ -61,7 +69,7 @@ pub fn Snapshot.create(
     _ = tasks.sleep(max(newest.modified.moment() + 1.1s - Clock.now(), 0s))
   }
 
-  var snapshot = Snapshot { scratch, entries, folders, reserve_stamps }
+  var snapshot = Snapshot { scratch, entries, folders, project_path, redirected, reserve_stamps }
   snapshot.record_stamps()
   snapshot
 }
@@ -126,6 +134,14 @@ pub fn Snapshot.new_dates(self, paths: Set<Text>) -> Map<Text, system.FileTime> 
 pub fn Snapshot.copy_to(self, entry: Entry, place: Str) -> Stamp {
   disk.copy_file(@scratch.open(in_snapshot(entry.path)), @scratch, place, entry)
   stamps.read_existing(@scratch, place)
+}
+
+// Gives a workspace a real copy, with its own absolute path in place of the project's.
+pub fn Snapshot.redirect_to(self, entry: Entry, place: Str, workspace: Str) {
+  original = @scratch.open(in_snapshot(entry.path))
+  disk.create_file(@scratch, place, entry, file => {
+    @project_path.redirect_file(original, workspace, piece => file.add(piece))
+  })
 }
 
 // Returns the files that have been touched since the last repair.

@@ -11,7 +11,7 @@ with Fs, Disk, FileInfo, FileControl = sample.disk()
 const linked: Text = "run-1/shop/src/a.c"
 
 fn start_run(edit snapshot: Snapshot, number: Int) -> Workspace {
-  var workspace = Workspace("shop")
+  var workspace = sample.new_workspace()
   workspace.prepare(edit snapshot, number, [])
   stamps.wait_for_tick(snapshot.scratch)
   workspace

@@ -11,6 +11,7 @@ import ./stamps { Stamp }
 pub type Workspace {
   // The name of the project's folder, which some tools depend on.
   name: Text,
+  scratch_path: Text,  // absolute
   // Each run gets a new path, so that a cache outside the workspace can't take it for an earlier
   // one.
   run_number: Int,
@@ -20,7 +21,9 @@ pub type Workspace {
   copies: Map<Text, Stamp> = Map(),
 }
 
-pub fn Workspace.new(name: Str) -> Workspace { Workspace { name, run_number: 0 } }
+pub fn Workspace.new(name: Str, scratch_path: Str) -> Workspace {
+  Workspace { name, scratch_path, run_number: 0 }
+}
 
 // These paths start at the scratch folder.
 fn Workspace.home(self) -> Text { "run-{@run_number}" }
@@ -28,6 +31,8 @@ pub fn Workspace.top(self) -> Text { "{@home()}/{@name}" }
 pub fn Workspace.temp_folder(self) -> Text { "{@top()}.tmp" }
 pub fn Workspace.log(self) -> Text { "{@top()}.log" }
 fn Workspace.place_of(self, path: Str) -> Text { project.join(@top(), path) }
+
+pub fn Workspace.absolute(self, place: Str) -> Text { "{@scratch_path}/{place}" }
 
 // Fills a new or cleaned workspace, with `new_files` in place of those that have their paths.
 pub fn Workspace.prepare(edit self, edit snapshot: Snapshot, run_number: Int, new_files: [Source]) {
@@ -47,6 +52,8 @@ pub fn Workspace.prepare(edit self, edit snapshot: Snapshot, run_number: Int, ne
       place = @place_of(entry.path)
       match entry.kind {
         :folder => disk.make_folder(snapshot.scratch, place)
+        :file if snapshot.redirected.has(entry.path) =>
+          snapshot.redirect_to(entry, place, @absolute(@top()))
         :file if snapshot.unshared.has(entry.path) =>
           @copies[entry.path] = snapshot.copy_to(entry, place)
         :file => snapshot.link(entry.path, place)
@@ -71,10 +78,8 @@ pub fn Workspace.prepare(edit self, edit snapshot: Snapshot, run_number: Int, ne
 fn Workspace.swap_in(self, edit snapshot: Snapshot, entry: Entry, contents: [u8]) {
   place = @place_of(entry.path)
   if @present.has(entry.path) { snapshot.unlink(entry.path, place) }
-  file = snapshot.scratch.create_new(place, replacing: none)
-  file.add(contents)
-  file_details.set_metadata(file, mode: entry.mode, modified: entry.modified)
-  file.close()
+  redirected = snapshot.project_path.redirect(contents, @absolute(@top()))
+  disk.create_file(snapshot.scratch, place, entry, file => file.add(redirected))
 }
 
 // After a run, removes everything but the project's folders and the hard links that are still

@@ -11,7 +11,7 @@ fn link_count(path: Path) -> Int? { file_details.metadata(path, follow: false)?.
 
 test "a workspace looks like the project, and is linked to the snapshot alone" {
   var snapshot = sample.take_snapshot()
-  var workspace = Workspace("shop")
+  var workspace = sample.new_workspace()
   workspace.prepare(edit snapshot, 1, [])
   expect contents("scratch/run-1/shop") == contents("shop")
   expect io.is_same_file("scratch/run-1/shop/src/a.c", "scratch/snapshot/src/a.c")
@@ -20,7 +20,7 @@ test "a workspace looks like the project, and is linked to the snapshot alone" {
 
 test "an altered file is in one workspace, for one run" {
   var snapshot = sample.take_snapshot()
-  var first = Workspace("shop"), second = Workspace("shop")
+  var first = sample.new_workspace(), second = sample.new_workspace()
   first.prepare(edit snapshot, 1, [])
   second.prepare(edit snapshot, 2, [])
   _ = first.clean(snapshot)
@@ -33,6 +33,24 @@ test "an altered file is in one workspace, for one run" {
   first.prepare(edit snapshot, 4, [])
   expect contents("scratch/run-4/shop") == contents("shop")
   expect snapshot.find_damage().is_empty()
+}
+
+test "a file with the project's path is made anew for each run, with its mode and its date" {
+  last_week = system.FileTime.of(Clock.now() - 168h)
+  io.save("shop/run", "#!/here/shop/sh")
+  file_details.set_times("shop/run", last_week, last_week)
+  var snapshot = sample.take_snapshot(), workspace = sample.new_workspace()
+  for number in 1..=2 {
+    workspace.prepare(edit snapshot, number, [])
+    place = "run-{number}/shop/run"
+    expect snapshot.scratch.read_text(place) == "#!/here/scratch/run-{number}/shop/sh"
+    stamp = stamps.read_existing(snapshot.scratch, place)
+    expect stamp.mode == 0o755 and stamp.modified == last_week
+    snapshot.scratch.open_to_write(place).write_at(0, "X")
+    _ = workspace.clean(snapshot)
+  }
+
+  expect snapshot.find_damage().is_empty() and snapshot.find_silent_damage().is_empty()
 }
 
 // What a test may do to its own workspace, without writing to a linked file.
@@ -72,7 +90,7 @@ fn make(mess: Mess, home: io.Folder) {
 test "nothing that one run leaves is there for the next" (messes: List<Mess>) {
   var snapshot = sample.take_snapshot()
   original = contents("shop")
-  var workspace = Workspace("shop")
+  var workspace = sample.new_workspace()
   workspace.prepare(edit snapshot, 1, [])
   for mess in messes {
     make(mess, snapshot.scratch.subfolder("run-1")) catch _ {}  // An earlier one may be in its way.
@@ -94,7 +112,7 @@ test "an altered file is newer than every other, even one from the future" {
 }
 
 test "when the disk fails, so does the workspace, rather than being left incomplete" {
-  var snapshot = sample.take_snapshot(), workspace = Workspace("shop")
+  var snapshot = sample.take_snapshot(), workspace = sample.new_workspace()
   expected = contents("shop").map(line => line.replace("755 run", "755 altered"))
   Fs.failing_changes = [each(0..40)]
   workspace.prepare(edit snapshot, 1, [Source { path: "run", contents: "altered".bytes }]) catch _ {
