@@ -121,3 +121,10 @@ test "when the disk fails, so does the workspace, rather than being left incompl
 
   expect contents("scratch/run-1/shop") == expected
 }
+
+test "a redirected file never has the size that it has in the project" {
+  io.save("shop/where", "/here/shop")
+  var snapshot = sample.take_snapshot(), workspace = Workspace("s", "/".repeat(each(0..4)))
+  workspace.prepare(edit snapshot, each(9, 10), [])
+  expect snapshot.scratch.read("{workspace.top()}/where").size != io.read("shop/where").size
+}
