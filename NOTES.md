@@ -24,7 +24,7 @@ None.
 - Processes that a run leaves behind are killed at once, and don't change its verdict.
 - Exit code 152 is how a shell reports the CPU limit, so it counts as a timeout.
 - No resource limit is raised above the one that linkmut was started with.
-- A workspace's folder has the project's name, at a new path for each run.
+- A workspace's folder has the project's name, at a new path for each run. That's never just as long as the project's, so a cache that goes by a file's date and size sees that a path in it has changed.
 - Copies keep their modes and modification times, except that their owner can always read them, set-id and sticky bits are dropped, and a time in the future becomes the snapshot's. Sockets, pipes and devices are left out, and hard links within the project become separate files.
 - A link that leaves the project still leads to the same place, which isn't watched for leaks. A link to a folder above the project is refused.
 - A path stands whole if it's between separators, which are a space, a tab, a newline and any of `:=,;'"()<>|&`. A slash may follow it, and slashes or an option such as `-I` may come first. In a file, it also counts right after `#!`, and before a carriage return.

@@ -80,6 +80,10 @@ pub fn ProjectPath.new(real_top: Str) -> ProjectPath {
   ProjectPath { bytes: system.raw_name_bytes(real_top) }
 }
 
+pub fn ProjectPath.is_as_long_as(self, path: Str) -> Bool {
+  @bytes.size == system.raw_name_bytes(path).size
+}
+
 // A file also has #! lines, and lines that end with a carriage return.
 fn ProjectPath.is_whole_at(self, text: [u8], at: Size) -> Bool {
   before = text[..at]

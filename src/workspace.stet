@@ -5,6 +5,7 @@ import ./disk
 import ./links
 import ./mutants { Source }
 import ./project { Entry }
+import ./redirect { ProjectPath }
 import ./snapshot { Snapshot }
 import ./stamps { Stamp }
 
@@ -12,9 +13,9 @@ pub type Workspace {
   // The name of the project's folder, which some tools depend on.
   name: Text,
   scratch_path: Text,  // absolute
-  // Each run gets a new path, so that a cache outside the workspace can't take it for an earlier
-  // one.
-  run_number: Int,
+  // The run's own folder. Each run gets a new one, so that a cache outside the workspace can't take
+  // it for an earlier run.
+  home: Text,
   // The folders and hard links that are in place.
   present: Set<Text> = Set(),
   // The real copies of files that have leaked, with the stamps that they were made with.
@@ -22,12 +23,11 @@ pub type Workspace {
 }
 
 pub fn Workspace.new(name: Str, scratch_path: Str) -> Workspace {
-  Workspace { name, scratch_path, run_number: 0 }
+  Workspace { name, scratch_path, home: "run-0" }
 }
 
 // These paths start at the scratch folder.
-fn Workspace.home(self) -> Text { "run-{@run_number}" }
-pub fn Workspace.top(self) -> Text { "{@home()}/{@name}" }
+pub fn Workspace.top(self) -> Text { "{@home}/{@name}" }
 pub fn Workspace.temp_folder(self) -> Text { "{@top()}.tmp" }
 pub fn Workspace.log(self) -> Text { "{@top()}.log" }
 fn Workspace.place_of(self, path: Str) -> Text { project.join(@top(), path) }
@@ -36,10 +36,10 @@ pub fn Workspace.absolute(self, place: Str) -> Text { "{@scratch_path}/{place}" 
 
 // Fills a new or cleaned workspace, with `new_files` in place of those that have their paths.
 pub fn Workspace.prepare(edit self, edit snapshot: Snapshot, run_number: Int, new_files: [Source]) {
-  old_home = @home()
-  @run_number = run_number
+  old_home = @home
+  @choose_home(run_number, snapshot.project_path)
   @copies.clear()
-  if not @present.is_empty() { snapshot.scratch.rename(old_home, @home(), durable: false) }
+  if not @present.is_empty() { snapshot.scratch.rename(old_home, @home, durable: false) }
   disk.make_folder(snapshot.scratch, @temp_folder())
 
   new_contents = Map.of(new_files, file => (file.path, file.contents))
@@ -72,6 +72,13 @@ pub fn Workspace.prepare(edit self, edit snapshot: Snapshot, run_number: Int, ne
       modified: entry.modified,
     )
   }
+}
+
+// A redirected file keeps its date, so it mustn't keep its size too. A cache that goes by those, as
+// Python's bytecode does, would pass for current and lead back to the project.
+fn Workspace.choose_home(edit self, run_number: Int, project_path: ProjectPath) {
+  @home = "run-{run_number}"
+  if project_path.is_as_long_as(@absolute(@top())) { @home += "_" }
 }
 
 // The file has to be a new one. Writing to the link, or dating it, would alter every workspace.
@@ -118,13 +125,13 @@ fn Workspace.is_untouched_copy(self, snapshot: Snapshot, path: Str) -> Bool {
 // Empties the run's own folder but for the workspace, and returns whether that's still there.
 fn Workspace.open_home(self, snapshot: Snapshot) -> Bool {
   scratch = snapshot.scratch
-  if file_details.metadata_in(scratch, @home())?.kind != :folder { return false }
-  file_details.set_metadata(scratch, @home(), mode: 0o700)
-  for name in scratch.list_names(@home()) {
-    if name != @name { disk.remove(scratch, "{@home()}/{name}") }
+  if file_details.metadata_in(scratch, @home)?.kind != :folder { return false }
+  file_details.set_metadata(scratch, @home, mode: 0o700)
+  for name in scratch.list_names(@home) {
+    if name != @name { disk.remove(scratch, "{@home}/{name}") }
   }
 
   file_details.metadata_in(scratch, @top())?.kind == :folder
 }
 
-pub fn Workspace.remove(self, snapshot: Snapshot) { disk.remove(snapshot.scratch, @home()) }
+pub fn Workspace.remove(self, snapshot: Snapshot) { disk.remove(snapshot.scratch, @home) }
