@@ -1,5 +1,5 @@
 #!/bin/sh
-# A project of 20,000 files, a test that nests folders deeper than any path can reach, and a long line.
+# A project of 20,000 files, a test that nests folders deeper than any path can reach, and large files.
 set -eu
 . "$(dirname "$0")/helpers.sh"
 make_shop
@@ -25,6 +25,19 @@ END
 chmod +x nest
 linkmut 1 shop -j 1 --timeout-factor 10000 -- sh -c "$(shop_test 'is_free 0 || "$HERE/nest"')"
 expect_shop_verdicts
+
+# A build's log may have the project's path a million times, and as often in one long word.
+log_for() {
+  yes "cc -I$1/include" | head -n 1000000
+  yes "$REAL_TOP" | head -n 1000000 | tr -d '\n' | sed 's/^/x/'
+}
+
+REAL_TOP=$(pwd -P)/shop
+log_for "$REAL_TOP" > shop/log
+linkmut 1 shop -j 1 --timeout-factor 100 -- sh -c "$(shop_test 'pwd -P > "$HERE/top"; cksum < log > "$HERE/sum"')"
+expect_shop_verdicts
+log_for "$(cat top)" | cksum | diff sum -
+rm shop/log
 
 # Generated code may be one line of several megabytes.
 mkdir generated
