@@ -1,7 +1,7 @@
 # Notes
 
 ## Open questions
-None.
+- **What if only one file's new date sets off a step of the build?** The side-by-side clean runs date all the files that have mutants at once. If one of those is generated from another, that step runs too, unless their old dates were equal or the tool compares only whole seconds. Then only a mutant's run takes the step, and rule 7 can fail. Closing that would take a clean run for each file.
 
 ## Rules that must always hold
 1. My own project is never touched.
@@ -16,7 +16,7 @@ None.
 ## Other rules
 - A timeout is neither caught nor missed, and doesn't change the exit code. Running out of CPU time is a timeout, but a loop that fails first on the memory or file-size limit is caught.
 - The first and last clean runs keep the project's dates. In a mutant's run, only the altered file looks new.
-- In the side-by-side clean runs, the new dates are a microsecond apart, in the reverse of the files' old order. So a source that's generated from another is generated again, unless their dates were equal or the tool compares only whole seconds.
+- In the side-by-side clean runs, the new dates are a microsecond apart, in the reverse of the files' old order. So a source that's generated from another looks out of date.
 - Removing, replacing or linking to a linked file counts as a leak, since it can't be told from a change that was undone.
 - A test that damages the snapshot of a file that already has real copies ends the session, with exit code 2. So does a command that can't be started.
 - The tests have no input and no terminal. Their TMPDIR is private to the run, and they don't inherit variables whose names begin with STET_.
