@@ -48,6 +48,9 @@ pub fn Schedule.throw_out_running(edit self) -> List<Size> {
     @states[job] == if (old @states)[job] is :running { :waiting } else { (old @states)[job] }
   }
 
+  // The report names these as the suspects, so each is there once, and no other job is.
+  claim result == range_list(0, @states.size).filter(job => (old @states)[job] is :running)
+
   var thrown_out = List<Size>()
   for job in 0..@states.size {
     if @states[job] is :running {
