@@ -64,10 +64,23 @@ pub type Factor = Int where it >= 1
 // Without this, a hiccup of the machine would stop tests that take milliseconds.
 const timeout_margin = 2s
 
+// The time that a clean run earns the mutants, in microseconds. No Duration is over 2^60 of those.
+pub spec fn allowance(run: Run, factor: Int) -> Int {
+  min(max(run.time.micros(), 0) * factor + 2_000_000, 1 << 60)
+}
+
 pub fn timeout(clean_runs: [Run], factor: Factor) -> Duration {
   // A mutant that's less than 2 s slower than a clean run is never stopped.
   claim every run in clean_runs {
     if run.time <= 8760h { result >= run.time + 2s }
+  }
+
+  // Each clean run is allowed for `factor` times over, and the slowest is allowed no more.
+  claim every run in clean_runs { result.micros() >= allowance(run, factor) }
+  claim if clean_runs.is_empty() {
+    result == 2s
+  } else {
+    any run in clean_runs { result.micros() == allowance(run, factor) }
   }
 
   slowest = clean_runs.max_by(run => run.time)?.time else 0s
