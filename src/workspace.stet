@@ -1,6 +1,7 @@
 // A folder that looks like the project, for one run of the tests at a time. Its files are hard
 // links, and those stay from one run to the next, so a run costs only a look at each file.
 import file_details
+import io
 import ./disk
 import ./links
 import ./mutants { Source }
@@ -20,6 +21,18 @@ pub type Workspace {
   present: Set<Text> = Set(),
   // The real copies of files that have leaked, with the stamps that they were made with.
   copies: Map<Text, Stamp> = Map(),
+  // The marks that the folders were made with, and whether a run has changed those of any.
+  first_marks: Marks? = none,
+  is_marked: Bool = false,
+}
+
+// What a run can leave on a folder that `prepare` doesn't set. An ACL is an attribute too.
+data Marks { user: Int, group: Int, attributes: List<List<u8>> }
+
+fn marks_of(folder: io.Folder) -> Marks {
+  metadata = file_details.metadata_of(folder)
+  attributes = file_details.attributes(folder) catch io.Error { reason: :unsupported, .. } { [] }
+  Marks { user: metadata.user, group: metadata.group, attributes }
 }
 
 pub fn Workspace.new(name: Str, scratch_path: Str) -> Workspace {
@@ -36,11 +49,13 @@ pub fn Workspace.absolute(self, place: Str) -> Text { "{@scratch_path}/{place}" 
 
 // Fills a new or cleaned workspace, with `new_files` in place of those that have their paths.
 pub fn Workspace.prepare(edit self, edit snapshot: Snapshot, run_number: Int, new_files: [Source]) {
+  if @is_marked { @start_over(edit snapshot) }
   old_home = @home
   @choose_home(run_number, snapshot.project_path)
   @copies.clear()
   if not @present.is_empty() { snapshot.scratch.rename(old_home, @home, durable: false) }
   disk.make_folder(snapshot.scratch, @temp_folder())
+  if @present.is_empty() { @first_marks = marks_of(snapshot.scratch.subfolder(@home)) }
 
   new_contents = Map.of(new_files, file => (file.path, file.contents))
   new_dates = snapshot.new_dates(Set.of(new_contents.keys()))
@@ -74,6 +89,17 @@ pub fn Workspace.prepare(edit self, edit snapshot: Snapshot, run_number: Int, ne
   }
 }
 
+// Removes a cleaned workspace. Its links go first, or their loss would look like a leak.
+fn Workspace.start_over(edit self, edit snapshot: Snapshot) {
+  for path in @present {
+    if not snapshot.has_folder(path) { snapshot.unlink(path, @place_of(path)) }
+  }
+
+  @remove(snapshot)
+  @present.clear()
+  @is_marked = false
+}
+
 // A redirected file keeps its date, so it mustn't keep its size too. A cache that goes by those, as
 // Python's bytecode does, would pass for current and lead back to the project.
 fn Workspace.choose_home(edit self, run_number: Int, project_path: ProjectPath) {
@@ -99,8 +125,7 @@ pub fn Workspace.clean(edit self, snapshot: Snapshot) -> List<Text> {
 
   while pending.pop() is some(folder) {
     @present.add(folder)
-    file_details.set_metadata(scratch, @place_of(folder), mode: 0o700)
-    for found in scratch.list(@place_of(folder)) {
+    for found in @open_folder(scratch, @place_of(folder)).list() {
       path = project.join(folder, found.name)
       if found.stat.kind is :folder and snapshot.has_folder(path) {
         pending.push(path)
@@ -116,6 +141,14 @@ pub fn Workspace.clean(edit self, snapshot: Snapshot) -> List<Text> {
   @copies.keys().filter(path => not untouched.has(path))
 }
 
+// Opens a folder that will be used again, whatever a run did to its mode.
+fn Workspace.open_folder(edit self, scratch: io.Folder, place: Str) -> io.Folder {
+  file_details.set_metadata(scratch, place, mode: 0o700)
+  folder = scratch.subfolder(place)
+  if marks_of(folder) != @first_marks { @is_marked = true }
+  folder
+}
+
 fn Workspace.is_untouched_copy(self, snapshot: Snapshot, path: Str) -> Bool {
   stamp = @copies.get(path) else return false
   place = @place_of(path)
@@ -123,11 +156,10 @@ fn Workspace.is_untouched_copy(self, snapshot: Snapshot, path: Str) -> Bool {
 }
 
 // Empties the run's own folder but for the workspace, and returns whether that's still there.
-fn Workspace.open_home(self, snapshot: Snapshot) -> Bool {
+fn Workspace.open_home(edit self, snapshot: Snapshot) -> Bool {
   scratch = snapshot.scratch
   if file_details.metadata_in(scratch, @home)?.kind != :folder { return false }
-  file_details.set_metadata(scratch, @home, mode: 0o700)
-  for name in scratch.list_names(@home) {
+  for name in @open_folder(scratch, @home).list_names() {
     if name != @name { disk.remove(scratch, "{@home}/{name}") }
   }
 

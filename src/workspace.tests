@@ -1,6 +1,7 @@
 import file_details
 import io
 import system
+import unix { FileControl }
 import ./links
 import ./mutants { Source }
 import ./sample { contents }
@@ -127,4 +128,43 @@ test "a redirected file never has the size that it has in the project" {
   var snapshot = sample.take_snapshot(), workspace = Workspace("s", "/".repeat(each(0..4)))
   workspace.prepare(edit snapshot, each(9, 10), [])
   expect snapshot.scratch.read("{workspace.top()}/where").size != io.read("shop/where").size
+}
+
+type Mark = owner | group | attribute
+
+fn leave(mark: Mark, folder: io.Folder) {
+  file_details.set_metadata(folder, mode: 0o755)  // A read-only folder takes no attribute.
+  match mark {
+    :owner => file_details.set_metadata(folder, user: 7)
+    :group => file_details.set_metadata(folder, group: 7)
+    :attribute => expect FileControl.set_attribute(folder.handle, "user.seen", "yes") is :done
+  }
+}
+
+test "a folder's owner, group and attributes don't outlast a run, and aren't a leak" {
+  var snapshot = sample.take_snapshot(), workspace = sample.new_workspace()
+  workspace.prepare(edit snapshot, 1, [])
+  path = each("", "/shop", "/shop/data/fixed")
+  leave(each(Mark.all), snapshot.scratch.subfolder("run-1{path}"))
+  _ = workspace.clean(snapshot)
+  stamps.wait_for_tick(snapshot.scratch)
+  workspace.prepare(edit snapshot, 2, [])
+
+  folder = snapshot.scratch.subfolder("run-2{path}")
+  metadata = file_details.metadata_of(folder)
+  expect metadata.user == 0 and metadata.group == 0 and file_details.attributes(folder).is_empty()
+  expect contents("scratch/run-2/shop") == contents("shop")
+  expect io.list_names("scratch") == ["reserve", "run-2", "snapshot"]
+  expect snapshot.find_damage().is_empty()
+}
+
+test "folders that a run only wrote in are used again" {
+  var snapshot = sample.take_snapshot(), workspace = sample.new_workspace()
+  workspace.prepare(edit snapshot, 1, [])
+  linked = stamps.read_existing(snapshot.scratch, "snapshot/src/a.c")
+  snapshot.scratch.save("run-1/shop/src/a.o", "built")
+  _ = workspace.clean(snapshot)
+  stamps.wait_for_tick(snapshot.scratch)
+  workspace.prepare(edit snapshot, 2, [])
+  expect stamps.read(snapshot.scratch, "run-2/shop/src/a.c") == linked
 }

@@ -54,3 +54,11 @@ expect_shop_verdicts
 
 linkmut 2 shop -- sh -c 'echo >> ../../snapshot/price'
 expect_text err 'reach outside their workspace'
+
+# A folder isn't linked, but it's used again, so what a run sets on it could reach the next.
+if python3 -c 'import os; os.setxattr(".", "user.seen", b"")' 2> /dev/null; then
+  mark='import os; assert "user.seen" not in os.listxattr("."); os.setxattr(".", "user.seen", b"")'
+  linkmut 1 shop -j 1 -- sh -c "$(shop_test 'python3 -c "$1" || exit 1')" sh "$mark"
+  expect_shop_verdicts
+  ! grep -q '^leak' out || fail "no file leaked"
+fi
