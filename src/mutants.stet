@@ -144,6 +144,24 @@ pub fn rebuild_job(mutants: [Mutant]) -> Job {
 
 // Returns the files that are written anew for a run, and so look newer than all the others.
 pub fn Job.new_files(self, sources: [Source]) -> List<Source> {
+  claim if self is :unaltered { result.is_empty() }
+
+  // A rebuild gets the very files that it names, with no byte changed.
+  claim if self is :redated(indexes) {
+    result.size == indexes.size and every at, index in indexes { result[at] == sources[index] }
+  }
+
+  // A mutant gets one file, which differs from its source by that one change.
+  claim if self is :mutant(Mutant { source, change }) {
+    original = sources[source]
+    result is [altered]
+      and altered.path == original.path
+      and altered.contents
+        == original.contents[..change.from]
+          + change.replacement.bytes
+          + original.contents[change.to..]
+  }
+
   match self {
     :unaltered => []
     :redated(indexes) => indexes.map(index => sources[index])
