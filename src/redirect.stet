@@ -1,6 +1,8 @@
 // Points absolute paths to the project at a workspace instead. Otherwise a command such as
 // $PWD/check.sh, a variable such as PYTHONPATH or a file of a virtual environment would have the
 // tests use the engineer's own files.
+part proofs/redirect
+
 import io
 import system
 
@@ -84,8 +86,53 @@ pub fn ProjectPath.is_as_long_as(self, path: Str) -> Bool {
   @bytes.size == system.raw_name_bytes(path).size
 }
 
+// The rule for a file as NOTES.md gives it, which shares nothing with the code.
+spec fn is_separator(byte: u8) -> Bool {
+  byte is ' ' | '\t' | '\n' | ':' | '=' | ',' | ';' | '\'' | '"' | '(' | ')' | '<' | '>' | '|' | '&'
+}
+
+spec fn starts_word(text: [u8], at: Int) -> Bool {
+  at == 0 or (0 < at <= text.size and is_separator(text[at - 1]))
+}
+
+spec fn may_start_path(text: [u8], at: Int) -> Bool {
+  0 <= at <= text.size
+    and ((any start in 0..=at {
+      starts_word(text, start) and every i in start..at { text[i] == '/' }
+    })
+      or (at >= 2 and text[at - 2] == '-' and starts_word(text, at - 2))
+      or (at >= 2 and text[at - 2] == '#' and text[at - 1] == '!'))
+}
+
+spec fn may_end_path(text: [u8], at: Int) -> Bool {
+  at == text.size or (0 <= at < text.size and (text[at] is '/' | '\r' or is_separator(text[at])))
+}
+
+spec fn stands_whole(path: [u8], text: [u8], at: Int) -> Bool {
+  path.size > 0
+    and appears_at(text, path, at)
+    and may_start_path(text, at)
+    and may_end_path(text, at + path.size)
+}
+
+// What `text` becomes from `at` on. Where the path stands whole it's replaced, and any other byte
+// is kept.
+spec fn replaced(path: [u8], text: [u8], at: Int, workspace: [u8]) -> [u8] {
+  decreases text.size - at
+
+  if not (0 <= at < text.size) { return [] }
+  if stands_whole(path, text, at) {
+    workspace + replaced(path, text, at + path.size, workspace)
+  } else {
+    [text[at]] + replaced(path, text, at + 1, workspace)
+  }
+}
+
 // A file also has #! lines, and lines that end with a carriage return.
 fn ProjectPath.is_whole_at(self, text: [u8], at: Size) -> Bool {
+  require at <= text.size
+  claim result == stands_whole(@bytes, text, at)
+
   before = text[..at]
   after = text[at..].strip_prefix(@bytes) else return false
   (may_precede_path(before) or before.ends_with("#!"))
@@ -97,17 +144,17 @@ fn ProjectPath.find(self, text: [u8], from: Size) -> Size? {
 
   // It finds the first place where the path stands whole, and passes over none.
   claim if result is some(at) {
-    from <= at <= text.size - @bytes.size and @is_whole_at(text, at)
+    from <= at <= text.size - @bytes.size and stands_whole(@bytes, text, at)
   }
 
-  claim every at in from..(result else text.size) { not @is_whole_at(text, at) }
+  claim every at in from..(result else text.size) { not stands_whole(@bytes, text, at) }
 
   var next = from
   loop {
-    invariant every at in from..next { not @is_whole_at(text, at) }
+    invariant every at in from..next { not stands_whole(@bytes, text, at) }
 
     prove every at in next..text.size {
-      if @is_whole_at(text, at) { appears_at(text[next..], @bytes, at - next) }
+      if stands_whole(@bytes, text, at) { appears_at(text[next..], @bytes, at - next) }
     }
 
     next += try text[next..].find_bytes(@bytes)
@@ -118,14 +165,21 @@ fn ProjectPath.find(self, text: [u8], from: Size) -> Size? {
 
 // Returns a text file's contents with `workspace` wherever the path stands whole.
 pub fn ProjectPath.redirect(self, text: [u8], workspace: Str) -> List<u8> {
+  claim result == replaced(@bytes, text, 0, system.raw_name_bytes(workspace))
+
   replacement = system.raw_name_bytes(workspace)
   var redirected = List<u8>(), copied = 0
   while @find(text, copied) is some(at) {
+    invariant redirected + replaced(@bytes, text, copied, replacement)
+      == replaced(@bytes, text, 0, replacement)
+
+    proof is_kept_until(@bytes, text, copied, at, replacement)
     redirected.extend(text[copied..at])
     redirected.extend(replacement)
     copied = at + @bytes.size
   }
 
+  proof is_kept_until(@bytes, text, copied, text.size, replacement)
   redirected.extend(text[copied..])
   redirected
 }
