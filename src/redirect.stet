@@ -210,11 +210,31 @@ pub fn ProjectPath.redirect_file(
 // Adds `chunk` to `pending`, and takes out as much as can be searched by itself. That ends with a
 // separator which the path doesn't have, so it can't split the path or change whether it's whole.
 fn ProjectPath.next_piece(self, edit pending: List<u8>, chunk: [u8]) -> List<u8> {
+  claim result + pending == old pending + chunk
+
+  // Whatever the rest of the file is, redirecting this piece by itself makes no difference.
+  claim every rest: List<u8> {
+    every workspace: List<u8> {
+      replaced(@bytes, result + rest, 0, workspace)
+        == replaced(@bytes, result, 0, workspace) + replaced(@bytes, rest, 0, workspace)
+    }
+  }
+
   last = chunk.find_last_where(byte => separators.has(byte) and not @bytes.has(byte)) else {
     pending.extend(chunk)
     return []
   }
 
   pending.extend(chunk[..last + 1])
+  prove can_cut_after(@bytes, pending)
+  prove every rest: List<u8> {
+    every workspace: List<u8> {
+      replaced(@bytes, pending + rest, 0, workspace)
+        == replaced(@bytes, pending, 0, workspace) + replaced(@bytes, rest, 0, workspace)
+    }
+  } by {
+    is_replaced_apart(@bytes, pending, rest, 0, workspace)
+  }
+
   replace(edit pending, copy chunk[last + 1..])
 }

@@ -71,3 +71,21 @@ test "a large file is searched to its end" with Fs, Disk, FileInfo, FileControl 
   io.save("binary", "/my/shop {filler}\0")
   expect path.is_in_text_file(io.open("text")) and not path.is_in_text_file(io.open("binary"))
 }
+
+test "a path is found and replaced where one read of a file ends and the next begins"
+    with Fs, Disk, FileInfo, FileControl = FakeDisk.new() {
+  path = ProjectPath("/my/shop")
+  io.save("long", " ".repeat(1 << 21))
+  var first_read: Size = 0
+  _ = io.open("long").next_at(edit first_read)
+  expect first_read < 1 << 21
+
+  filler = " ".repeat(first_read - each(0, 1, 8, 9))
+  end = each("", "\n", "ping")
+  io.save("text", "{filler}/my/shop{end}")
+  var copied = List<u8>()
+  path.redirect_file(io.open("text"), "/copy", piece => copied.extend(piece))
+  is_whole = end != "ping"
+  expect path.is_in_text_file(io.open("text")) == is_whole
+  expect copied == "{filler}{if is_whole { "/copy" } else { "/my/shop" }}{end}".bytes
+}

@@ -10,3 +10,56 @@ proof fn is_kept_until(path: [u8], text: [u8], from: Int, to: Int, workspace: [u
 
   if from < to { is_kept_until(path, text, from + 1, to, workspace) }
 }
+
+// The text can be cut after `piece`, whatever follows.
+spec fn can_cut_after(path: [u8], piece: [u8]) -> Bool {
+  piece.size > 0 and is_separator(piece[piece.size - 1]) and not path.has(piece[piece.size - 1])
+}
+
+proof fn is_whole_before_cut(path: [u8], piece: [u8], rest: [u8], at: Int) {
+  require can_cut_after(path, piece), 0 <= at < piece.size
+  claim stands_whole(path, piece + rest, at) == stands_whole(path, piece, at)
+  claim if stands_whole(path, piece, at) { at + path.size < piece.size }
+
+  prove if appears_at(piece + rest, path, at) and at + path.size >= piece.size {
+    path[piece.size - 1 - at] == piece[piece.size - 1]
+  }
+
+  prove may_start_path(piece + rest, at) == may_start_path(piece, at)
+}
+
+proof fn is_whole_after_cut(path: [u8], piece: [u8], rest: [u8], at: Int) {
+  require can_cut_after(path, piece), 0 <= at < rest.size
+  claim stands_whole(path, piece + rest, piece.size + at) == stands_whole(path, rest, at)
+
+  prove may_start_path(piece + rest, piece.size + at) == may_start_path(rest, at)
+  prove appears_at(piece + rest, path, piece.size + at) == appears_at(rest, path, at)
+}
+
+proof fn is_replaced_after_cut(path: [u8], piece: [u8], rest: [u8], at: Int, workspace: [u8]) {
+  require can_cut_after(path, piece), 0 <= at <= rest.size
+  claim replaced(path, piece + rest, piece.size + at, workspace)
+    == replaced(path, rest, at, workspace)
+  decreases rest.size - at
+
+  if at < rest.size {
+    is_whole_after_cut(path, piece, rest, at)
+    next = if stands_whole(path, rest, at) { at + path.size } else { at + 1 }
+    is_replaced_after_cut(path, piece, rest, next, workspace)
+  }
+}
+
+proof fn is_replaced_apart(path: [u8], piece: [u8], rest: [u8], at: Int, workspace: [u8]) {
+  require can_cut_after(path, piece), 0 <= at <= piece.size
+  claim replaced(path, piece + rest, at, workspace)
+    == replaced(path, piece, at, workspace) + replaced(path, rest, 0, workspace)
+  decreases piece.size - at
+
+  if at == piece.size {
+    is_replaced_after_cut(path, piece, rest, 0, workspace)
+  } else {
+    is_whole_before_cut(path, piece, rest, at)
+    next = if stands_whole(path, piece, at) { at + path.size } else { at + 1 }
+    is_replaced_apart(path, piece, rest, next, workspace)
+  }
+}
