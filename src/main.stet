@@ -26,6 +26,9 @@ claim before schedule.Schedule.accept(_, _, _) inside runner.Runner.finish {
   snapshot.Snapshot.repair never called
 }
 
+// There's no other way to link a file, so each one that's linked is checked for damage.
+claim never uses unix.FileControl.link_in except [snapshot.Snapshot.link]
+
 // Runs a project's tests on small deliberate bugs, and reports the ones that they miss.
 data Options {
   project: cli.File,  // the project's folder, which is only read

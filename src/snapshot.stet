@@ -20,11 +20,26 @@ pub type Snapshot {
   // The text files that have the project's path in them. Each run gets its own version of these.
   pub readonly redirected: Set<Text>,
   // What each file's stamp is, unless a test has touched it.
-  expected: Map<Text, Stamp> = Map(),
-  reserve_stamps: Map<Text, Stamp> = Map(),
+  expected: Map<Text, Stamp>,
+  reserve_stamps: Map<Text, Stamp>,
   // The files that have leaked. Each workspace gets a real copy of these.
   pub readonly unshared: Set<Text> = Set(),
 }
+  // Every file has a stamp.
+  claim every entry in @entries {
+    if entry.kind is :file { @expected.has(entry.path) }
+  }
+
+  // Short of a repair, nothing makes a write or a change of mode the expected state.
+  claim every method except [repair] {
+    every path, was in old @expected {
+      @expected.get(path) is some(now)
+        and now.inode == was.inode
+        and now.size == was.size
+        and now.modified == was.modified
+        and now.mode == was.mode
+    }
+  }
 
 fn in_snapshot(path: Str) -> Text { project.join("snapshot", path) }
 fn in_reserve(path: Str) -> Text { project.join("reserve", path) }
@@ -69,9 +84,8 @@ pub fn Snapshot.create(
     _ = tasks.sleep(max(newest.modified.moment() + 1.1s - Clock.now(), 0s))
   }
 
-  var snapshot = Snapshot { scratch, entries, folders, project_path, redirected, reserve_stamps }
-  snapshot.record_stamps()
-  snapshot
+  expected = read_stamps(scratch, entries)
+  Snapshot { scratch, entries, folders, project_path, redirected, expected, reserve_stamps }
 }
 
 fn copy_from_reserve(scratch: io.Folder, entry: Entry) {
@@ -80,12 +94,15 @@ fn copy_from_reserve(scratch: io.Folder, entry: Entry) {
 
 fn Snapshot.read_stamp(self, path: Str) -> Stamp? { stamps.read(@scratch, in_snapshot(path)) }
 
-fn Snapshot.record_stamps(edit self) {
-  for entry in @entries {
+fn read_stamps(scratch: io.Folder, entries: [Entry]) -> Map<Text, Stamp> {
+  var found = Map<Text, Stamp>()
+  for entry in entries {
     if entry.kind is :file {
-      @expected[entry.path] = stamps.read_existing(@scratch, in_snapshot(entry.path))
+      found[entry.path] = stamps.read_existing(scratch, in_snapshot(entry.path))
     }
   }
+
+  found
 }
 
 pub fn Snapshot.files(self) -> io.Folder { @scratch.subfolder(in_snapshot("")) }
@@ -99,6 +116,11 @@ pub fn Snapshot.shares(self, path: Str, found: system.Stat) -> Bool {
 
 // Gives a workspace the file at `path`. `place` starts at the scratch folder.
 pub fn Snapshot.link(edit self, path: Str, place: Str) {
+  // Only a file that's checked for damage is linked, and never one that has leaked.
+  proved require @entries.any(entry => entry.kind is :file and entry.path == path)
+  proved require not @unshared.has(path)
+  claim before file_details.make_hard_link_in(_, from, _) { from == in_snapshot(path) }
+
   before = @read_stamp(path)
   file_details.make_hard_link_in(@scratch, in_snapshot(path), place)
   @allow_for_relinking(path, before)
@@ -156,6 +178,19 @@ pub fn Snapshot.find_damage(self) -> Map<Text, Damage> {
     }
   }
 
+  // That goes for every file of the project, and it's the snapshot's copy that's looked at.
+  claim if succeeds {
+    every entry in @entries {
+      if entry.kind is :file and not result.has(entry.path) {
+        any stamps.read(_, place) returned found {
+          place == in_snapshot(entry.path)
+            and found is some(stamp)
+            and @expected.get(entry.path) == stamp
+        }
+      }
+    }
+  }
+
   var damaged = Map<Text, Damage>()
   for path, stamp in @expected {
     if stamp.damage(@read_stamp(path)) is some(damage) { damaged[path] = damage }
@@ -172,6 +207,17 @@ pub fn Snapshot.has_original_bytes(self, path: Str, place: Str) -> Bool {
 // Reads every file, to find the writes that leave no stamp, as one through a memory mapping on
 // tmpfs may.
 pub fn Snapshot.find_silent_damage(self) -> Map<Text, Damage> {
+  // A file is left out only if it has just been found to have the same bytes as its reserve.
+  claim if succeeds {
+    every entry in @entries {
+      if entry.kind is :file and not result.has(entry.path) {
+        any disk.have_same_bytes(_, reserve, place) returned true {
+          reserve == in_reserve(entry.path) and place == in_snapshot(entry.path)
+        }
+      }
+    }
+  }
+
   var damaged = Map<Text, Damage>()
   for path, _ in @expected {
     if not tasks.yield_now() { fail @scratch.error(path, :canceled) }
@@ -184,6 +230,18 @@ pub fn Snapshot.find_silent_damage(self) -> Map<Text, Damage> {
 // Restores the damaged files, and stops sharing them. No test may be running, and the workspaces
 // have to be gone. A file can leak only once, so the runs can't be repeated forever.
 pub fn Snapshot.repair(edit self, damaged: Map<Text, Damage>) {
+  // Each damaged file is copied again, and from then on it isn't shared.
+  claim if succeeds {
+    every entry in @entries {
+      if damaged.has(entry.path) {
+        @unshared.has(entry.path)
+          and any copy_from_reserve(_, restored) returned _ { restored == entry }
+      }
+    }
+  }
+
+  claim every path in old @unshared { @unshared.has(path) }
+
   for entry in @entries {
     if not damaged.has(entry.path) { continue }
     is_reserve_intact =
@@ -198,5 +256,5 @@ pub fn Snapshot.repair(edit self, damaged: Map<Text, Damage>) {
     copy_from_reserve(@scratch, entry)
   }
 
-  @record_stamps()
+  @expected = read_stamps(@scratch, @entries)
 }

@@ -100,3 +100,9 @@ test "a change in the last byte of a large file is found by reading it" {
   snapshot.scratch.open_to_write("snapshot/large").write_at(large.size - 1, "X")
   expect snapshot.find_silent_damage().keys() == ["large"]
 }
+
+test "a file that has grown or shrunk is found by reading it" {
+  snapshot = sample.take_snapshot()
+  snapshot.scratch.open_to_write("snapshot/run").resize(each(0, 2, 4))
+  expect snapshot.find_silent_damage().keys() == ["run"]
+}

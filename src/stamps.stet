@@ -25,6 +25,13 @@ pub table Damage | description: Str {
 
 // Returns none if the file is gone.
 pub fn read(scratch: io.Folder, path: Str) -> Stamp? {
+  // The stamp has the file's real ctime, which is what shows a change that was undone.
+  claim if succeeds and result is some(stamp) {
+    any file_details.metadata_in(_, looked_at) returned some(found) {
+      looked_at == path and stamp.changed == found.changed
+    }
+  }
+
   metadata = try file_details.metadata_in(scratch, path)
   Stamp {
     inode: metadata.inode,
