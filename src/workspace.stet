@@ -49,6 +49,23 @@ pub fn Workspace.absolute(self, place: Str) -> Text { "{@scratch_path}/{place}" 
 
 // Fills a new or cleaned workspace, with `new_files` in place of those that have their paths.
 pub fn Workspace.prepare(edit self, edit snapshot: Snapshot, run_number: Int, new_files: [Source]) {
+  // It swaps in each of `new_files` that the project has, and nothing else.
+  claim before Workspace.swap_in(_, _, entry, contents) {
+    new_files.any(file => file.path == entry.path and file.contents == contents)
+  }
+
+  claim if succeeds {
+    every entry in snapshot.entries {
+      if new_files.any(file => file.path == entry.path) {
+        any Workspace.swap_in(_, _, swapped, _) returned _ { swapped.path == entry.path }
+      }
+    }
+  }
+
+  // A file with the project's path in it is never linked or copied as it is.
+  claim before Snapshot.link(_, path, _) { not (old snapshot).redirected.has(path) }
+  claim before Snapshot.copy_to(_, entry, _) { not (old snapshot).redirected.has(entry.path) }
+
   if @is_marked { @start_over(edit snapshot) }
   old_home = @home
   @choose_home(run_number, snapshot.project_path)
@@ -109,6 +126,13 @@ fn Workspace.choose_home(edit self, run_number: Int, project_path: ProjectPath) 
 
 // The file has to be a new one. Writing to the link, or dating it, would alter every workspace.
 fn Workspace.swap_in(self, edit snapshot: Snapshot, entry: Entry, contents: [u8]) {
+  claim before disk.create_file(_, path, _, _) { path == @place_of(entry.path) }
+  claim before io.File.add(_, bytes) {
+    bytes == (old snapshot).project_path.redirect(contents, @absolute(@top()))
+  }
+
+  claim if succeeds { io.File.add.calls.size == 1 }
+
   place = @place_of(entry.path)
   if @present.has(entry.path) { snapshot.unlink(entry.path, place) }
   redirected = snapshot.project_path.redirect(contents, @absolute(@top()))
