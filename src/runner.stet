@@ -35,6 +35,7 @@ pub type Runner {
   runs_started: Int = 0,
   pub readonly leaks: List<Leak> = [],
 }
+  claim every method { @sources == old @sources }
 
 pub fn Runner.new(
   take setup: Setup,
@@ -47,6 +48,12 @@ pub fn Runner.new(
 // Returns a run for each job. The runs' output is kept only if they have no timeout, since a mutant
 // may print forever. No process is left running, whether or not this fails.
 pub fn Runner.run_all(edit self, jobs: [Job], timeout: Duration?) -> List<Run> {
+  // The tests are started in one place, for these jobs and under this timeout.
+  claim never uses Launcher.start except [Runner.start_waiting]
+  claim before Runner.start_waiting(_, _, given, _) { given == jobs }
+  claim before Launcher.start(_, _, limit) { limit == timeout }
+  claim before Children<Size>.add(_, _, _, limit, _) { limit == (timeout else forever) }
+
   @run_until_intact(jobs, timeout) catch e {
     @stop_tests()
     fail e
@@ -92,10 +99,32 @@ fn Runner.run_each(edit self, jobs: [Job], timeout: Duration?) -> List<Run> {
   }
 }
 
+spec fn is_prepared(folder: Str, jobs: [Job], job: Size, sources: [Source]) -> Bool {
+  job < jobs.size
+    and any Workspace.prepare(workspace, _, _, files) returned _ {
+      files == jobs[job].new_files(sources) and folder == workspace.absolute(workspace.top())
+    }
+}
+
 // Prepares all the workspaces first, so that the clean runs really do run side by side.
 fn Runner.start_waiting(edit self, edit schedule: Schedule, jobs: [Job], timeout: Duration?) {
+  // Each process is filed under the job whose files have just been put in its workspace.
+  claim before Children<Size>.add(_, job, _, _, _) {
+    last Launcher.start(_, places, _) returned _
+      and is_prepared(places.workspace, jobs, job, old @sources)
+  }
+
+  // The file clock ticks first, or a write at the very start of a run could leave no trace.
+  claim before Launcher.start(_, _, _) {
+    after Workspace.prepare(_, _, _, _) returned _ { stamps.wait_for_tick returned _ }
+  }
+
   var ready = List<(Size, Workspace)>()
   while schedule.start_next() is some(job) {
+    invariant every (started, workspace) in ready {
+      is_prepared(workspace.absolute(workspace.top()), jobs, started, @sources)
+    }
+
     var workspace = @idle.pop() else Workspace(@setup.project_name, @setup.scratch_path)
     @runs_started += 1
     workspace.prepare(edit @snapshot, @runs_started, jobs[job].new_files(@sources))
