@@ -45,9 +45,23 @@ pub fn Runner.new(
   Runner { setup, snapshot, sources, orphans: Orphans.adopt() }
 }
 
+spec fn was_kept(job: Int, run: Run) -> Bool {
+  any Schedule.accept(_, kept_for, kept) returned _ { kept_for == job and kept == run }
+}
+
+spec fn are_all_kept(schedule: Schedule) -> Bool {
+  every job, state in schedule.states {
+    if state is :done(run) { was_kept(job, run) }
+  }
+}
+
 // Returns a run for each job. The runs' output is kept only if they have no timeout, since a mutant
 // may print forever. No process is left running, whether or not this fails.
 pub fn Runner.run_all(edit self, jobs: [Job], timeout: Duration?) -> List<Run> {
+  claim if succeeds {
+    result.size == jobs.size and every job, run in result { was_kept(job, run) }
+  }
+
   // The tests are started in one place, for these jobs and under this timeout.
   claim never uses Launcher.start except [Runner.start_waiting]
   claim before Runner.start_waiting(_, _, given, _) { given == jobs }
@@ -71,6 +85,12 @@ fn Runner.run_until_intact(edit self, jobs: [Job], timeout: Duration?) -> List<R
     last Snapshot.find_silent_damage returned damaged and damaged.is_empty()
   }
 
+  // The runs are those of the last try, and the bytes were compared after it.
+  claim if succeeds { last Runner.run_each returned runs and result == runs }
+  claim if succeeds {
+    after Runner.run_each(_, _, _) returned _ { Snapshot.find_silent_damage returned _ }
+  }
+
   loop {
     runs = @run_each(jobs, timeout)
     damaged = @snapshot.find_silent_damage()
@@ -82,8 +102,21 @@ fn Runner.run_until_intact(edit self, jobs: [Job], timeout: Duration?) -> List<R
 const progress_interval = 10s
 
 fn Runner.run_each(edit self, jobs: [Job], timeout: Duration?) -> List<Run> {
+  claim if succeeds {
+    result.size == jobs.size and every job, run in result { was_kept(job, run) }
+  }
+
+  // A run is kept for the job whose process has just ended, and with that process's own ending.
+  claim before Schedule.accept(_, job, run) {
+    last Children<Size>.next returned some(:exited(ended, outcome))
+      and ended == job
+      and is_ending(outcome.status, run.ending)
+  }
+
   var schedule = Schedule(jobs.size, @setup.max_running), last_progress = Clock.monotonic()
   loop {
+    invariant schedule.states.size == jobs.size and are_all_kept(schedule)
+
     if schedule.results() is some(runs) { return runs }
     if jobs[0] is :mutant(_) and Clock.monotonic() - last_progress >= progress_interval {
       io.print_error("tested {schedule.states.count(state => state is :done(_))} of {jobs.size}")
@@ -94,6 +127,8 @@ fn Runner.run_each(edit self, jobs: [Job], timeout: Duration?) -> List<Run> {
     @processes.wait()
     if tasks.is_canceled() { fail error.other("interrupted") }
     while @processes.next() is some(event) {
+      invariant schedule.states.size == jobs.size and are_all_kept(schedule)
+
       if event is :exited(job, result) { @finish(edit schedule, jobs, job, result.status) }
     }
   }
@@ -154,6 +189,13 @@ fn Runner.finish(
   job: Size,
   status: exec.ExitStatus,
 ) {
+  claim schedule.states.size == old schedule.states.size
+  claim every other, state in schedule.states {
+    if state is :done(run) {
+      (old schedule).states[other] == state or was_kept(other, run)
+    }
+  }
+
   if status is :killed(_) { @orphans.kill_all() }  // It may be the watcher that was killed.
   var active = @active.swap_remove(job) else panic("the job was running")
   time = Clock.monotonic() - active.started
@@ -186,6 +228,15 @@ fn Runner.repair(edit self, take damaged: Map<Text, Damage>, take suspects: List
 
   @snapshot.repair(damaged)
   @leaks.push(Leak { damaged, suspects })
+}
+
+spec fn is_ending(status: exec.ExitStatus, ending: Ending) -> Bool {
+  match ending {
+    :exited(code) => status is :exited(real) and real == code
+    :killed(signal) => status is :killed(real) and real == signal
+    :needs_terminal => status is :needs_terminal
+    :timed_out => status is :timed_out
+  }
 }
 
 // A command that couldn't start says nothing about a mutant, so that ends the session.
