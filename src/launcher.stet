@@ -36,6 +36,11 @@ pub fn Launcher.new(command: [Text], limits: Limits, real_top: Str) -> Launcher 
 pub data Places { workspace: Text, temp_folder: Text, log: Text? }
 
 pub fn Launcher.start(self, places: Places, timeout: Duration?) -> exec.StartResult {
+  // The tests start in the workspace, and the runtime is told to end all their processes.
+  claim before exec.start(_, options) {
+    options.folder == system.any_path(places.workspace) and options.group == :tree(0s)
+  }
+
   var env: List<exec.Variable> = [exec.Variable { name: "TMPDIR", value: places.temp_folder }]
   for name, inherited in @variables {
     value = @redirect.apply(inherited, places.workspace)

@@ -62,6 +62,8 @@ pub fn Runner.run_all(edit self, jobs: [Job], timeout: Duration?) -> List<Run> {
     result.size == jobs.size and every job, run in result { was_kept(job, run) }
   }
 
+  claim if fails { Runner.stop_tests called }
+
   // The tests are started in one place, for these jobs and under this timeout.
   claim never uses Launcher.start except [Runner.start_waiting]
   claim before Runner.start_waiting(_, _, given, _) { given == jobs }
@@ -75,6 +77,10 @@ pub fn Runner.run_all(edit self, jobs: [Job], timeout: Duration?) -> List<Run> {
 }
 
 fn Runner.stop_tests(edit self) {
+  // Stopping a run may leave orphans, so they're killed last.
+  claim before Orphans.kill_all(_) { Children<Size>.stop_all returned _ }
+  claim if succeeds { Orphans.kill_all returned _ }
+
   @processes.stop_all()
   @orphans.kill_all()
 }
@@ -196,6 +202,17 @@ fn Runner.finish(
     }
   }
 
+  // The look at the snapshot comes after the cleaning, and after a killed run's orphans are gone.
+  claim before Snapshot.find_damage(_) {
+    Workspace.clean returned _ and (status is not :killed(_) or Orphans.kill_all returned _)
+  }
+
+  // On damage, the runs under way go back to wait, this one among them, and there's a repair.
+  claim if succeeds {
+    Schedule.accept called
+      or (Runner.repair returned _ and not schedule.states.any(state => state is :running))
+  }
+
   if status is :killed(_) { @orphans.kill_all() }  // It may be the watcher that was killed.
   var active = @active.swap_remove(job) else panic("the job was running")
   time = Clock.monotonic() - active.started
@@ -216,6 +233,20 @@ fn Runner.finish(
 
 // Stops the runs that are under way, restores the snapshot, and starts again with new workspaces.
 fn Runner.repair(edit self, take damaged: Map<Text, Damage>, take suspects: List<Job>) {
+  // A repair takes new stamps of all the files, so it would hide any damage that it wasn't told of.
+  // It's told of what was found before, and of what's found once the tests have stopped.
+  claim before Snapshot.find_damage(_) { Runner.stop_tests returned _ }
+  claim before Snapshot.repair(_, restored) {
+    last Snapshot.find_damage returned found
+      and (every path, _ in found { restored.has(path) })
+      and every path, _ in damaged { restored.has(path) }
+  }
+
+  // No workspace that may be linked to a damaged file is used again.
+  claim if succeeds {
+    Snapshot.repair returned _ and @active.is_empty() and @idle.is_empty()
+  }
+
   @stop_tests()
 
   // They may have done more.
