@@ -42,6 +42,8 @@ pub fn Runner.new(
   take snapshot: Snapshot,
   take sources: List<Source>,
 ) -> Runner {
+  claim if succeeds { result.sources == sources }
+
   Runner { setup, snapshot, sources, orphans: Orphans.adopt() }
 }
 

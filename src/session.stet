@@ -11,7 +11,7 @@ import ./redirect { ProjectPath }
 import ./runner { Runner, Setup }
 import ./selection { Patterns, Selection }
 import ./snapshot { Snapshot }
-import ./verdicts { Verdict }
+import ./verdicts { Ending, Verdict, allowance }
 
 pub data Plan {
   excluded: Patterns,
@@ -32,6 +32,12 @@ pub data Findings {
 
 // Works in a private folder inside `scratch_place`, and removes that however the session ends.
 pub fn run(project_path: Path, scratch_place: Path, plan: Plan) -> Findings {
+  claim if succeeds {
+    last run_in(_, _, _, followed) returned findings
+      and identical(followed, plan)
+      and identical(result, findings)
+  }
+
   top = io.Folder.open_to_read(project_path)
   real_top = io.real_path(project_path)
   if "{io.real_path(scratch_place)}/".starts_with("{real_top.trim_suffix("/")}/") {
@@ -48,7 +54,79 @@ pub fn run(project_path: Path, scratch_place: Path, plan: Plan) -> Findings {
   findings
 }
 
+// The jobs of each round, by the number of rounds before it.
+spec fn is_round(number: Int, jobs: [Job], found: [Mutant], max_running: Int) -> Bool {
+  match number {
+    0 | 3 => jobs is [:unaltered]
+    1 => jobs.size == min(max_running, found.size) and every job in jobs { rebuilds(job, found) }
+    2 => are_jobs_of(jobs, found)
+    else => false
+  }
+}
+
+spec fn rebuilds(job: Job, found: [Mutant]) -> Bool {
+  job is :redated(indexes) and every index: Size {
+    indexes.has(index) == found.any(mutant => mutant.source == index)
+  }
+}
+
+spec fn are_jobs_of(jobs: [Job], found: [Mutant]) -> Bool {
+  jobs.size == found.size and every index, job in jobs { job == :mutant(found[index]) }
+}
+
+spec fn is_verdict(verdict: Verdict, ending: Ending) -> Bool {
+  (verdict == :missed) == (ending == :exited(0))
+    and (verdict == :timeout) == (ending is :timed_out | :killed(24) | :exited(152))
+}
+
 fn run_in(scratch_path: Path, top: io.Folder, real_top: Str, plan: Plan) -> Findings {
+  // There are four rounds: one clean run, the rebuilds side by side, the mutants and a clean run.
+  claim if succeeds { Runner.run_all.calls.size == 4 }
+  claim before Runner.run_all(runner, jobs, _) {
+    last mutants.find(sources) returned found
+      and sources == runner.sources
+      and is_round(Runner.run_all.calls.size, jobs, found, plan.max_running)
+  }
+
+  // The last two have a timeout. It allows for each run of the first two, and for no more than the
+  // slowest of those.
+  claim before Runner.run_all(_, _, limit) { (limit is none) == (Runner.run_all.calls.size < 2) }
+  claim before Runner.run_all(_, _, limit) {
+    if limit is some(time) {
+      (every Runner.run_all(_, _, earlier) returned runs {
+        earlier is not none
+          or every run in runs { time.micros() >= allowance(run, plan.timeout_factor) }
+      })
+        and any Runner.run_all(_, _, earlier) returned runs {
+          earlier is none
+            and any run in runs { time.micros() == allowance(run, plan.timeout_factor) }
+        }
+    }
+  }
+
+  // There are findings only if every run without a mutant passed.
+  claim if succeeds {
+    every Runner.run_all(_, jobs, _) returned runs {
+      jobs.all(job => job is :mutant(_)) or every run in runs { run.ending == :exited(0) }
+    }
+  }
+
+  // They have all the mutants, each with the verdict of its own run.
+  claim if succeeds {
+    last mutants.find(sources) returned found
+      and result.sources == sources
+      and result.mutants == found
+  }
+
+  claim if succeeds {
+    any Runner.run_all(_, jobs, _) returned runs {
+      are_jobs_of(jobs, result.mutants)
+        and runs.size == jobs.size
+        and result.verdicts.size == jobs.size
+        and every index, verdict in result.verdicts { is_verdict(verdict, runs[index].ending) }
+    }
+  }
+
   listed = project.list(top, plan.excluded)
   var entries = copy listed
   links.retarget(edit entries, real_top)
