@@ -94,6 +94,26 @@ fn list_mutants(project_path: Path, plan: Plan) -> u8 {
 }
 
 fn test_mutants(project_path: Path, plan: Plan) -> u8 {
+  claim before session.run(_, _, followed) { identical(followed, plan) }
+
+  // All that's printed is the report of the session's findings, and without findings, nothing is.
+  claim never uses Stdout except [io.write_stdout]
+  claim io.write_stdout.calls.size <= 1
+  claim before io.write_stdout(printed) {
+    last session.run returned findings and printed == report.findings(findings).bytes
+  }
+
+  // The exit code says whether a mutant was missed, once the report is out.
+  claim if succeeds {
+    if result == 3 {
+      session.run failed CleanRunFailed(_)
+    } else {
+      last session.run returned findings
+        and io.write_stdout returned _
+        and result == if findings.verdicts.any(verdict => verdict is :missed) { 1 } else { 0 }
+    }
+  }
+
   // /tmp is often in memory, which is no place for copies of a large project.
   scratch_place = settings.path("TMPDIR") else "/var/tmp"
   findings = session.run(project_path, scratch_place, plan) catch CleanRunFailed(failure) {
@@ -106,12 +126,26 @@ fn test_mutants(project_path: Path, plan: Plan) -> u8 {
 }
 
 fn run(options: Options) -> u8 {
+  claim if succeeds and not options.list {
+    last test_mutants(_, plan) returned exit_code
+      and result == exit_code
+      and plan.timeout_factor == options.timeout_factor
+      and (options.jobs is none or options.jobs == plan.max_running)
+  }
+
   plan = plan_of(options)
   path = options.project.path()
   if options.list { list_mutants(path, plan) } else { test_mutants(path, plan) }
 }
 
 fn main() -> u8 {
+  // Once the work has begun, the exit code is its own, or else says that it couldn't be done.
+  claim if succeeds {
+    not run called
+      or (run failed _ and result == 2)
+      or any run returned exit_code { result == exit_code }
+  }
+
   options = cli.read<Options>("linkmut") catch e { return cli.report(e) }
   (exit_code, received) = sockets.until_signal([:int, :term, :hup], cleanup_time, () => {
     run(options) catch e {

@@ -34,13 +34,30 @@ fn printable(bytes: [u8]) -> Text {
   printf.replace_control_chars(bytes.utf8_lossy().replace("\t", " "))
 }
 
+fn entry(verdict: Verdict, mutant: Mutant, sources: [Source]) -> Text {
+  "{verdict.name} {describe(mutant, sources)}\n{difference(mutant, sources)}\n"
+}
+
+// The entries of those of the first `count` mutants that have this verdict, in order.
+spec fn entries(found: Findings, verdict: Verdict, count: Int) -> [u8] {
+  index = count - 1
+  mutant = found.mutants.get(index) else return []
+  earlier = entries(found, verdict, index)
+  if found.verdicts.get(index) == verdict {
+    earlier + entry(verdict, mutant, found.sources).bytes
+  } else {
+    earlier
+  }
+}
+
 fn list_with_verdict(found: Findings, verdict: Verdict) -> Text {
+  claim result.bytes == entries(found, verdict, found.mutants.size)
+
   var text = ""
   for index, mutant in found.mutants {
-    if found.verdicts[index] != verdict { continue }
-    text.add(
-      "{verdict.name} {describe(mutant, found.sources)}\n{difference(mutant, found.sources)}\n"
-    )
+    invariant text.bytes == entries(found, verdict, index)
+
+    if found.verdicts[index] == verdict { text.add(entry(verdict, mutant, found.sources)) }
   }
 
   text
@@ -87,9 +104,20 @@ fn describe_leak(leak: Leak, sources: [Source]) -> Text {
   text + and_more(leak.damaged.size) + "  repeated {runs} with real copies\n\n"
 }
 
+fn describe_leaks(found: Findings) -> Text {
+  found.leaks.map(leak => describe_leak(leak, found.sources)).join("")
+}
+
 // What matters most comes last, where it's still on the screen.
 pub fn findings(found: Findings) -> Text {
-  found.leaks.map(leak => describe_leak(leak, found.sources)).join("")
+  // After the leaks come exactly the timeouts, exactly the missed mutants, and the summary.
+  claim result.bytes
+    == describe_leaks(found).bytes
+      + entries(found, :timeout, found.mutants.size)
+      + entries(found, :missed, found.mutants.size)
+      + summary(found.verdicts).bytes
+
+  describe_leaks(found)
     + list_with_verdict(found, :timeout)
     + list_with_verdict(found, :missed)
     + summary(found.verdicts)
