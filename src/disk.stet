@@ -48,6 +48,12 @@ fn remove_or_move_up(scratch: io.Folder, path: Str, edit moved: List<Text>) {
 
 // Makes a private folder inside `place`.
 pub fn create_scratch(place: Path) -> Path {
+  // `make_folder` fails if the name is taken, so this never returns a folder that was there before.
+  claim never uses files except [file_details.make_folder]
+  claim if succeeds {
+    last file_details.make_folder(made, _, _) returned _ and made == result
+  }
+
   name = "linkmut-{codec.hex(Random.bytes(8))}"
   path: Path = "{place}/{name}"
   file_details.make_folder(path, 0o700, durable: false)
@@ -57,6 +63,8 @@ pub fn create_scratch(place: Path) -> Path {
 // After a signal, std's `with_temp_folder_in` would give up in 5 s, which is too soon for a large
 // project. A failure here is no reason to lose the session's findings.
 pub fn remove_scratch(path: Path) {
+  claim before io.remove(removed, _) { removed == path }
+
   tasks.uncanceled(forever, () => {
     scratch = io.Folder.open_to_edit(path)
     for name in scratch.list_names() { remove(scratch, name) }

@@ -1,11 +1,15 @@
 // linkmut PROJECT [OPTIONS] -- COMMAND...
 import cli
+import exec
+import file_details
 import io
 import settings
 import sockets
 import tasks
 import unix { Process }
+import ./disk
 import ./launcher { Limits }
+import ./links
 import ./mutants
 import ./project
 import ./report
@@ -15,6 +19,33 @@ import ./snapshot
 import ./selection { Patterns, Selection }
 import ./session { Plan }
 import ./verdicts { CleanRunFailed }
+
+// The project is never changed by this program, even if it's in the temporary folder. Only a folder
+// that it has just made is opened for editing or removed, and all other changes go through that.
+claim before io.Folder.open_to_edit(path) {
+  any disk.create_scratch returned made { made == path }
+}
+
+claim before disk.remove_scratch(path) {
+  any disk.create_scratch returned made { made == path }
+}
+
+claim never uses files except [
+  files.read,
+  disk.create_scratch,
+  disk.remove_scratch,
+  io.Folder.open_to_edit,
+  io.Folder.make_folders,
+  io.Folder.create_new,
+  io.Folder.rename,
+  io.Folder.remove,
+  io.File.add,
+  io.File.close,
+  file_details.set_metadata,
+  file_details.make_hard_link_in,
+  links.create,
+  exec.start,  // This opens the log. What the tests themselves do isn't covered.
+]
 
 // A run is kept only if the look at the snapshot that follows it finds no damage.
 claim before schedule.Schedule.accept(_, _, _) inside runner.Runner.finish {

@@ -32,6 +32,7 @@ pub data Findings {
 
 // Works in a private folder inside `scratch_place`, and removes that however the session ends.
 pub fn run(project_path: Path, scratch_place: Path, plan: Plan) -> Findings {
+  claim after disk.create_scratch(_) returned made { disk.remove_scratch(made) called }
   claim if succeeds {
     last run_in(_, _, _, followed) returned findings
       and identical(followed, plan)
