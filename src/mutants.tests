@@ -7,6 +7,26 @@ test "a less-than sign is moved by one, and flipped" {
   expect altered("a.c", "i<n") == ["i<=n", "i>n"]
 }
 
+test "so is every other comparison, and a Boolean is flipped" {
+  expect altered("a.sh", "[ a -le b ]") == ["[ a -lt b ]", "[ a -ge b ]"]
+  expect altered("a.sh", "[ a -gt b ]") == ["[ a -ge b ]", "[ a -lt b ]"]
+  expect altered("a.sh", "[ a -ge b ]") == ["[ a -gt b ]", "[ a -le b ]"]
+  expect altered("a.sh", "[ a -eq b -o a -ne b ]")
+    == ["[ a -ne b -o a -ne b ]", "[ a -eq b -o a -eq b ]"]
+  expect altered("a.c", "f(true, false)") == ["f(false, false)", "f(true, true)"]
+  expect altered("a.py", "False") == ["True"]
+}
+
+test "the comments of each language are left alone" {
+  path = "a.{each("c", "h", "cpp", "cs", "go", "java", "js", "kt", "rs", "swift", "ts")}"
+  expect altered(path, "a == b // a == b") == ["a != b // a == b"]
+}
+
+test "so are a script's, whether its name or its #! line gives the language" {
+  (path, first_line) = each(("a.rb", ""), ("a", "#!/usr/bin/ruby"), ("a", "#!/usr/bin/python3"))
+  expect altered(path, "{first_line}\na<b # a == b").size == 2
+}
+
 test "each mutant has one change" {
   expect altered("a.py", "x += 1 if a and True else y") == [
     "x -= 1 if a and True else y",
@@ -46,11 +66,16 @@ table Name   | path: Str {
   javascript | "a.js"
 }
 
-test "no mutant is the original, or the same as another" (bytes: List<u8>, name: Name) {
+test "each mutant is at its line and column, and none is the original or the same as another" (
+  bytes: List<u8>,
+  name: Name,
+) {
   alphabet = "<>=!+-*/&|01a ()'\n".bytes
   contents = bytes.map(byte => alphabet[Int(byte) % alphabet.size])
   var seen = Set.of([copy contents])
   for change in changes(Source { path: name.path, contents }) {
     expect seen.add(change.apply(contents))
+    lines_so_far = contents[..change.from].split('\n').list()
+    expect change.line == lines_so_far.size and change.column - 1 == lines_so_far.last()?.size
   }
 }

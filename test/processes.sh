@@ -38,6 +38,15 @@ linkmut 1 shop -- sh -c "$(shop_test 'is_free 0 || { "$HERE/escape"; kill -9 $PP
 expect_shop_verdicts
 none_is_running || fail "a process outlived its watcher"
 
+# Stopping its watcher doesn't save a loop from the timeout.
+freeze='if is_cheap 10; then "$HERE/escape"; echo $$ >> "$HERE/pids"; kill -STOP $PPID; exec sleep 300; fi'
+linkmut 1 shop -- sh -c "$(shop_test "$freeze")"
+expect_verdicts <<'END'
+timeout rules.sh:1:21: `-lt` to `-le`
+missed rules.sh:3:20: `-ne` to `-eq`
+END
+none_is_running || fail "a process outlived its stopped watcher"
+
 # A process that the runner inherited from its shell isn't the tests', and lives on.
 sh -c 'sleep 60 & echo $! > inherited; exec "$@"' sh \
   "$PROGRAM" shop -- sh -c "$(shop_test 'is_free 0 || kill -9 $$')" > out 2> err || [ $? = 1 ]
@@ -49,6 +58,15 @@ grep -Eq '^Max data size +67108864 +67108864 ' limits
 grep -Eq '^Max file size +1048576 +1048576 ' limits
 grep -Eq '^Max core file size +0 ' limits
 grep -Eq '^Max cpu time +[0-9]+ ' limits
+
+# A limit that's already lower stays so. The shell counts this one in blocks of 512 bytes.
+(ulimit -f 2048; linkmut 1 shop --file-size unlimited -- sh -c "$(shop_test 'cat /proc/$$/limits >> "$HERE/lowered"')")
+[ "$(grep '^Max file size' lowered | tr -s ' ' | sort -u)" = 'Max file size 1048576 1048576 bytes ' ] || fail "a limit was raised"
+
+# The tests get no input, an empty TMPDIR of their own, and none of the runtime's variables.
+alone='! read -r line && [ -z "$(ls -A "$TMPDIR")${STET_OURS:-}" ] && touch "$TMPDIR/mine" || exit 1'
+yes | (export STET_OURS=1; linkmut 1 shop -j 2 -- sh -c "$(shop_test "$alone")")
+expect_shop_verdicts
 
 # A run that ends while the runner is suspended keeps its own ending, however late that's noticed.
 pause='is_free 0 || { kill -STOP "$(cat "$HERE/runner")"; touch "$HERE/paused"; }'
