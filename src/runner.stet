@@ -64,6 +64,10 @@ pub fn Runner.run_all(edit self, jobs: [Job], timeout: Duration?) -> List<Run> {
     result.size == jobs.size and every job, run in result { was_kept(job, run) }
   }
 
+  claim if succeeds {
+    last Runner.run_until_intact returned runs and result == runs
+  }
+
   claim if fails { Runner.stop_tests called }
 
   // The tests are started in one place, for these jobs and under this timeout.
