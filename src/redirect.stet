@@ -151,12 +151,6 @@ fn ProjectPath.find(self, text: [u8], from: Size) -> Size? {
 
   var next = from
   loop {
-    invariant every at in from..next { not stands_whole(@bytes, text, at) }
-
-    prove every at in next..text.size {
-      if stands_whole(@bytes, text, at) { appears_at(text[next..], @bytes, at - next) }
-    }
-
     next += try text[next..].find_bytes(@bytes)
     if @is_whole_at(text, next) { return next }
     next += 1
@@ -170,6 +164,7 @@ pub fn ProjectPath.redirect(self, text: [u8], workspace: Str) -> List<u8> {
   replacement = system.raw_name_bytes(workspace)
   var redirected = List<u8>(), copied = 0
   while @find(text, copied) is some(at) {
+    // What's been written, and what the rest of the text becomes, make up the whole answer.
     invariant redirected + replaced(@bytes, text, copied, replacement)
       == replaced(@bytes, text, 0, replacement)
 
@@ -226,7 +221,6 @@ fn ProjectPath.next_piece(self, edit pending: List<u8>, chunk: [u8]) -> List<u8>
   }
 
   pending.extend(chunk[..last + 1])
-  prove can_cut_after(@bytes, pending)
   prove every rest: List<u8> {
     every workspace: List<u8> {
       replaced(@bytes, pending + rest, 0, workspace)

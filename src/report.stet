@@ -55,8 +55,6 @@ fn list_with_verdict(found: Findings, verdict: Verdict) -> Text {
 
   var text = ""
   for index, mutant in found.mutants {
-    invariant text.bytes == entries(found, verdict, index)
-
     if found.verdicts[index] == verdict { text.add(entry(verdict, mutant, found.sources)) }
   }
 

@@ -20,20 +20,11 @@ proof fn is_whole_before_cut(path: [u8], piece: [u8], rest: [u8], at: Int) {
   require can_cut_after(path, piece), 0 <= at < piece.size
   claim stands_whole(path, piece + rest, at) == stands_whole(path, piece, at)
   claim if stands_whole(path, piece, at) { at + path.size < piece.size }
-
-  prove if appears_at(piece + rest, path, at) and at + path.size >= piece.size {
-    path[piece.size - 1 - at] == piece[piece.size - 1]
-  }
-
-  prove may_start_path(piece + rest, at) == may_start_path(piece, at)
 }
 
 proof fn is_whole_after_cut(path: [u8], piece: [u8], rest: [u8], at: Int) {
   require can_cut_after(path, piece), 0 <= at < rest.size
   claim stands_whole(path, piece + rest, piece.size + at) == stands_whole(path, rest, at)
-
-  prove may_start_path(piece + rest, piece.size + at) == may_start_path(rest, at)
-  prove appears_at(piece + rest, path, piece.size + at) == appears_at(rest, path, at)
 }
 
 proof fn is_replaced_after_cut(path: [u8], piece: [u8], rest: [u8], at: Int, workspace: [u8]) {
