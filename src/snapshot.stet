@@ -30,6 +30,11 @@ pub type Snapshot {
     if entry.kind is :file { @expected.has(entry.path) }
   }
 
+  // A file that has leaked is never shared again.
+  claim every method {
+    every path in old @unshared { @unshared.has(path) }
+  }
+
   // Short of a repair, nothing makes a write or a change of mode the expected state.
   claim every method except [repair] {
     every path, was in old @expected {
@@ -239,8 +244,6 @@ pub fn Snapshot.repair(edit self, damaged: Map<Text, Damage>) {
       }
     }
   }
-
-  claim every path in old @unshared { @unshared.has(path) }
 
   for entry in @entries {
     if not damaged.has(entry.path) { continue }
