@@ -2,6 +2,7 @@
 
 ## Open questions
 - **What if only one file's new date sets off a step of the build?** The side-by-side clean runs date all the files that have mutants at once. If one of those is generated from another, that step runs too, unless their old dates were equal or the tool compares only whole seconds. Then only a mutant's run takes the step, and rule 7 can fail. Closing that would take a clean run for each file.
+- **Should a repair on tmpfs repeat the runs that have finished?** There a write through a memory mapping leaves no stamp, and is found only at the end of the round. If a later run damages the same file in the usual way, the repair erases both. A mutant that failed in between then stays caught, against rules 2 and 3. Closing that would take repeating the whole round after any leak on tmpfs, so it's left as it is.
 
 ## Rules that must always hold
 1. My own project is never touched.
