@@ -170,9 +170,9 @@ fn run(options: Options) -> u8 {
 }
 
 fn main() -> u8 {
-  // Once the work has begun, the exit code is its own, or else says that it couldn't be done.
+  // Given valid options, the exit code is the work's own, or else says that it couldn't be done.
   claim if succeeds {
-    not run called
+    cli.read<Options> failed _
       or (run failed _ and result == 2)
       or any run returned exit_code { result == exit_code }
   }
