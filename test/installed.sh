@@ -47,3 +47,15 @@ expect_verdicts <<END
 missed rules.sh:1:$((${#P} + 29)): \`-lt\` to \`-le\`
 END
 expect_text out "-le 10 ]; } # $(printf %.40s "$P")"
+
+# A variable or an argument may lead into the project through a link, wherever that link enters it.
+new_shop
+ln -s shop/rules.sh rules
+ln -s shop/.env env
+ln -s shop 'my shop'
+export RULES="$HERE/rules"
+catches_both sh -c '. "$RULES"; touch "$0/cache"; '"$checks" "$HERE/env"
+catches_both sh -c '. "${0#-I}/rules.sh"; '"$checks" "-I$HERE/my shop"
+
+# A URL keeps its slashes.
+catches_both sh -c '. "${0#file://}"; '"$checks" "file://$P/rules.sh"
