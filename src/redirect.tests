@@ -24,6 +24,47 @@ test "a path through a link is found too" with Fs, Disk, FileInfo, FileControl =
     == ["/here/shop", "/here/alias"]
 }
 
+// Paths that lead to the project, into it or past it, and what each has to become.
+table Route    | path: Str                | redirected: Str {
+  real         | "/here/shop"             | "/copy"
+  below        | "/here/shop/new/file"    | "/copy/new/file"
+  to_top       | "/here/alias/src"        | "/copy/src"
+  to_folder    | "/here/lib/new"          | "/copy/src/new"
+  to_file      | "/here/main"             | "/copy/src/main.c"
+  with_space   | "/here/my shop/src"      | "/copy/src"
+  roundabout   | "/here/shopping/../shop" | "/copy"
+  other_folder | "/here/shopping"         | "/here/shopping"
+  other_link   | "/here/library/a"        | "/here/library/a"
+  nowhere      | "/no/here/lib"           | "/no/here/lib"
+}
+
+table Context | before: Str   | after: Str {
+  word        | " "           | ""
+  quoted      | " '"          | "'"
+  list        | " PATH=/bin:" | ":/lib"
+  option      | " -I"         | ""
+  url         | " file://"    | ""
+  database    | " sqlite:///" | ""
+}
+
+test "a path leads into the workspace exactly if it led into the project, and the rest is kept" (
+  mentions: List<(Context, Route)>,
+) with Fs, Disk, FileInfo, FileControl = FakeDisk.new() {
+  io.make_folders("shop/src")
+  io.make_folders("shopping")
+  io.save("shop/src/main.c", "")
+  here = io.Folder.open_to_edit(".")
+  links.create(here, "alias", "shop")
+  links.create(here, "my shop", "/here/shop")
+  links.create(here, "lib", "alias/src")
+  links.create(here, "main", "lib/main.c")
+  links.create(here, "library", "shopping")
+
+  text = mentions.map(((way, route)) => "{way.before}{route.path}{way.after}").join("")
+  expect Redirect("/here/shop", [text]).apply(text, "/copy")
+    == mentions.map(((way, route)) => "{way.before}{route.redirected}{way.after}").join("")
+}
+
 fn in_file(text: [u8]) -> List<u8> { ProjectPath("/my/shop").redirect(text, "/copy") }
 
 test "in a file, the path also counts after #! and before a carriage return" {
