@@ -9,27 +9,50 @@ import system
 // What may stand beside a path, in a shell line or a list of paths.
 const separators = ascii_set(" \t\n:=,;'\"()<>|&")
 
-// The absolute paths that lead to the project's folder.
-pub data Redirect { spellings: List<Text> }
+// The absolute paths that lead into the project, with nothing after the name by which they enter.
+pub data Redirect { entrances: List<Entrance> }
 
-// Finds the spellings that `texts` use, since a path may go through symbolic links.
+// `below` is where `path` leads: "" for the project's top, or a path from there such as "/src".
+pub data Entrance { path: Text, below: Text = "" }
+
+// Finds the entrances that `texts` use, since a path may go through symbolic links.
 pub fn Redirect.new(real_top: Str, texts: [Text]) -> Redirect {
-  var spellings: List<Text> = [real_top]
+  var entrances: List<Entrance> = [Entrance { path: real_top }]
   for text in texts {
-    for word in text.split_in(separators) {
-      if not word.starts_with("/") { continue }
-      for end in 2..=word.size {
-        if end < word.size and word[end] != '/' { continue }
-        if is_same_folder(word[..end], real_top) {
-          spellings.push_unique(word[..end])
-          break
-        }
+    for at in 0..text.size {
+      // Of several slashes, only the last is the path's. The others may be a URL's.
+      starts_path = text[at] == '/' and text.get(at + 1) != '/'
+      if starts_path
+          and may_precede_path(text.bytes[..at])
+          and find_entrance(text[at..], real_top) is some(entrance) {
+        entrances.push_unique(entrance)
       }
     }
   }
 
-  Redirect { spellings }
+  Redirect { entrances }
 }
+
+// Follows the path that `text` starts with, a name at a time. A name may have separators in it.
+fn find_entrance(text: Str, real_top: Str) -> Entrance? {
+  if paths_of_each_process.any(path => text.starts_with(path)) { return none }
+  for end in 2..=text.size {
+    if not may_follow_path(text.bytes[end..]) { continue }
+    path = text[..end]
+    if is_same_folder(path, real_top) { return Entrance { path } }
+    real = io.real_path(system.any_path(path)) catch _ {
+      if text.get(end) == '/' { return none }
+      continue
+    }
+
+    if real.starts_with("{real_top}/") { return Entrance { path, below: real[real_top.size..] } }
+  }
+
+  none
+}
+
+// These may lead into the project for this program, as after `> report`, but not for the tests.
+const paths_of_each_process: List<Text> = ["/dev/std", "/dev/fd/", "/proc/self/"]
 
 // Most words aren't paths at all, and one that can't be followed doesn't lead to the project.
 fn is_same_folder(path: Str, other: Str) -> Bool {
@@ -40,10 +63,10 @@ pub fn Redirect.apply(self, text: Str, workspace: Str) -> Text {
   var redirected = "", copied = 0
   for at in 0..text.size {
     if at < copied { continue }
-    spelling =
-      @spellings.first_where(spelling => is_path_at(text.bytes, at, spelling)) else continue
-    redirected.add("{text[copied..at]}{workspace}")
-    copied = at + spelling.size
+    entrance =
+      @entrances.first_where(entrance => is_path_at(text.bytes, at, entrance.path)) else continue
+    redirected.add("{text[copied..at]}{workspace}{entrance.below}")
+    copied = at + entrance.path.size
   }
 
   redirected + text[copied..]

@@ -2,7 +2,9 @@ import io
 import system { FakeDisk }
 import ./links
 
-fn redirected(text: Str) -> Text { Redirect { spellings: ["/my/shop"] }.apply(text, "/copy") }
+fn redirected(text: Str) -> Text {
+  Redirect { entrances: [Entrance { path: "/my/shop" }] }.apply(text, "/copy")
+}
 
 test "a path into the project leads into the workspace" {
   expect redirected("/my/shop") == "/copy"
@@ -20,8 +22,8 @@ test "a path that only looks like it is left alone" {
 test "a path through a link is found too" with Fs, Disk, FileInfo, FileControl = FakeDisk.new() {
   io.make_folders("shop/src")
   links.create(io.Folder.open_to_edit("."), "alias", "shop")
-  expect Redirect("/here/shop", ["/bin:/here/alias/src", "/here/shop/"]).spellings
-    == ["/here/shop", "/here/alias"]
+  expect Redirect("/here/shop", ["/bin:/here/alias/src", "/here/shop/"]).entrances
+    == [Entrance { path: "/here/shop" }, Entrance { path: "/here/alias" }]
 }
 
 // Paths that lead to the project, into it or past it, and what each has to become.
@@ -102,7 +104,7 @@ test "a file is redirected as an argument is, however it's cut into chunks" (
   }
 
   expect copied + path.redirect(pending, "/copy")
-    == Redirect { spellings: [Word.path.text] }.apply(text, "/copy").bytes
+    == Redirect { entrances: [Entrance { path: Word.path.text }] }.apply(text, "/copy").bytes
 }
 
 test "a large file is searched to its end" with Fs, Disk, FileInfo, FileControl = FakeDisk.new() {

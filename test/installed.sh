@@ -59,3 +59,7 @@ catches_both sh -c '. "${0#-I}/rules.sh"; '"$checks" "-I$HERE/my shop"
 
 # A URL keeps its slashes.
 catches_both sh -c '. "${0#file://}"; '"$checks" "file://$P/rules.sh"
+
+# The tests' /dev/stderr is their own, even if linkmut's is a file in the project.
+"$PROGRAM" shop -- sh -c '. ./rules.sh; echo > /dev/stderr; '"$checks" > out 2> shop/errors
+[ "$(cat out)" = '2 mutants: 2 caught, 0 missed, 0 timed out' ] || fail "wrong report"
