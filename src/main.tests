@@ -32,6 +32,14 @@ test "the mutants are listed in order" with scenarios {
   })
 }
 
+test "the command's own script isn't mutated, however its path is written" with scenarios {
+  script = each("./price.py", "/here/shop/price.py", "../shop/price.py", "lib/..//price.py")
+  with_project(() => {
+    expect run_command("shop --list -- {each("", "python3 ")}{script}").stdout
+      == "lib/tax.py:1:10: `True` to `False`\n"
+  })
+}
+
 test "a missing project or a bad pattern is refused" with scenarios {
   with_project(() => {
     expect run_command("nowhere -- check")
