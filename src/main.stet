@@ -102,9 +102,10 @@ const tests_fail_unaltered: u8 = 3
 const cleanup_time = 10m
 
 fn plan_of(options: Options) -> Plan {
+  scripts = project.find_scripts(io.real_path(options.project.path()), options.command)
   Plan {
     excluded: Patterns(options.exclude),
-    selection: Selection(options.mutate, options.skip, options.command),
+    selection: Selection(options.mutate, options.skip, scripts),
     command: options.command,
     limits: Limits {
       memory: parse_limit(options.memory) else panic("it's a ByteLimit"),

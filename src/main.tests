@@ -35,7 +35,7 @@ test "the mutants are listed in order" with scenarios {
 test "the command's own script isn't mutated, however its path is written" with scenarios {
   script = each("./price.py", "/here/shop/price.py", "../shop/price.py", "lib/..//price.py")
   with_project(() => {
-    expect run_command("shop --list -- {each("", "python3 ")}{script}").stdout
+    expect run_command("shop --list -- {each("", "python3 ")}{script} -v lib/tax.py").stdout
       == "lib/tax.py:1:10: `True` to `False`\n"
   })
 }

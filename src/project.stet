@@ -48,6 +48,18 @@ pub fn find_change(top: io.Folder, listed: [Entry], excluded: Patterns) -> Text?
   if path.is_empty() { "." } else { path }
 }
 
+// Returns the paths of the command's own scripts, as in `./check.sh` or `sh check.sh`. Files that
+// it names later may well be the source, as in `python3 -m doctest calc.py`.
+pub fn find_scripts(real_top: Str, command: [Text]) -> List<Text> {
+  command.first_items(2).filter_map(word => {
+    path = if word.starts_with("/") { word } else { "{real_top}/{word}" }
+
+    // Most words aren't paths at all.
+    real = io.real_path(system.any_path(path)) catch _ { return none }
+    copy try real.strip_prefix("{real_top}/")
+  })
+}
+
 // Reads the files to mutate from `top`, which is the project or a copy of it.
 pub fn read_sources(top: io.Folder, entries: [Entry], selection: Selection) -> List<Source> {
   var sources = List<Source>()

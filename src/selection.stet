@@ -30,22 +30,20 @@ const not_worth_mutating: List<Text> = [
   "*.min.js",
 ]
 
-pub type Selection { chosen: Patterns?, skipped: Patterns, command_words: List<Text> }
+pub type Selection { chosen: Patterns?, skipped: Patterns, scripts: List<Text> }
 
-// With no `mutate` patterns, it guesses which files are the project's own source.
-pub fn Selection.new(mutate: [Text], skip: [Text], command: [Text]) -> Selection {
+// With no `mutate` patterns, it guesses which files are the project's own source. `scripts` are the
+// paths of the test command's own files.
+pub fn Selection.new(mutate: [Text], skip: [Text], scripts: [Text]) -> Selection {
   if mutate.is_empty() {
-    // The command's own script is a test, as in `./check.sh` or `sh check.sh`. Files that it names
-    // later may well be the source, as in `python3 -m doctest calc.py`.
-    command_words = command.first_items(2).map(word => copy word.trim_prefix("./"))
-    Selection { chosen: none, skipped: Patterns(skip + not_worth_mutating), command_words }
+    Selection { chosen: none, skipped: Patterns(skip + not_worth_mutating), scripts }
   } else {
-    Selection { chosen: Patterns(mutate), skipped: Patterns(skip), command_words: [] }
+    Selection { chosen: Patterns(mutate), skipped: Patterns(skip), scripts: [] }
   }
 }
 
 pub fn Selection.mutates(self, path: Str) -> Bool {
   if @skipped.covers(path) { return false }
   if @chosen is some(chosen) { return chosen.covers(path) }
-  languages.of_name(path) is not :other and not @command_words.any(word => word == path)
+  languages.of_name(path) is not :other and not @scripts.has(path)
 }

@@ -14,12 +14,12 @@ const paths: List<Text> = [
 fn selected(selection: Selection) -> List<Text> { paths.filter(path => selection.mutates(path)) }
 
 test "by default, only the project's own source is mutated" {
-  expect selected(Selection([], [], ["sh", "./check.sh", "calc.py"]))
+  expect selected(Selection([], [], ["check.sh"]))
     == ["calc.py", "src/contest.c", "src/build/plan.go"]
 }
 
 test "--mutate replaces the guess" {
-  expect selected(Selection(["*.txt", "tests/", "check.sh"], [], ["./check.sh"]))
+  expect selected(Selection(["*.txt", "tests/", "check.sh"], [], ["check.sh"]))
     == ["check.sh", "notes.txt", "tests/helpers.py"]
 }
 
