@@ -63,3 +63,8 @@ catches_both sh -c '. "${0#file://}"; '"$checks" "file://$P/rules.sh"
 # The tests' /dev/stderr is their own, even if linkmut's is a file in the project.
 "$PROGRAM" shop -- sh -c '. ./rules.sh; echo > /dev/stderr; '"$checks" > out 2> shop/errors
 [ "$(cat out)" = '2 mutants: 2 caught, 0 missed, 0 timed out' ] || fail "wrong report"
+
+# A script may give the path as a variable's default.
+new_shop
+echo ". \"\${RULES_FOLDER:-$P}/rules.sh\"; touch \"\${CACHE:-$P/cache}\"" > shop/.env/load
+catches_both sh -c '. .env/load; '"$checks"
