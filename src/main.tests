@@ -239,16 +239,21 @@ test "however long a rebuild takes, and even if it fails, it decides no verdict"
 }
 
 // What may stand before and after the project's path in a file, and whether it's whole there.
-table Prefix   | text: Str | is_whole: Bool {
-  nothing      | ""        | true
-  assignment   | "top="    | true
-  quote        | "x '"     | true
-  shebang      | "#!"      | true
-  option       | "cc -I"   | true
-  url          | "file://" | true
-  other_folder | "/mnt"    | false
-  dot          | "."       | false
-  bang         | "!"       | false
+table Prefix   | text: Str     | is_whole: Bool {
+  nothing      | ""            | true
+  assignment   | "top="        | true
+  quote        | "x '"         | true
+  shebang      | "#!"          | true
+  option       | "cc -I"       | true
+  url          | "file://"     | true
+  default      | "$\{TOP:-"    | true
+  list         | "roots: ["    | true
+  template     | "top = `"     | true
+  variable     | "$\{DESTDIR}" | false
+  hyphen       | "/mnt/a-"     | false
+  other_folder | "/mnt"        | false
+  dot          | "."           | false
+  bang         | "!"           | false
 }
 
 table Suffix      | text: Str | is_whole: Bool {
@@ -256,6 +261,9 @@ table Suffix      | text: Str | is_whole: Bool {
   below           | "/src"    | true
   list            | ":/lib"   | true
   carriage_return | "\r"      | true
+  default         | "}/src"   | true
+  end_of_list     | "]"       | true
+  template        | "`"       | true
   other_name      | "-old"    | false
   extension       | ".git"    | false
 }
