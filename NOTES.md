@@ -29,7 +29,7 @@
 - Copies keep their modes and modification times, except that their owner can always read them, set-id and sticky bits are dropped, and a time in the future becomes the snapshot's. Sockets, pipes and devices are left out, and hard links within the project become separate files.
 - If a run changes a folder's owner or group, or adds or removes one of its extended attributes or ACLs, that workspace is made anew. It isn't a leak. A folder's `chattr` flags, and the value of an attribute that it was made with, aren't looked at.
 - A link that leaves the project still leads to the same place, which isn't watched for leaks. A link to a folder above the project is refused.
-- A path stands whole if it's between separators, which are a space, a tab, a newline and any of `:=,;'"()<>|&`. A slash may follow it, and slashes or an option such as `-I` may come first. In a file, it also counts right after `#!`, and before a carriage return.
+- A path stands whole if it's between separators, which are a space, a tab, a newline and any of ``:=,;'"`()[]<>|&``. A slash or `}` may follow it. Slashes, an option such as `-I`, or the dash of `${NAME:-` may come first. In a file, it also counts right after `#!`, and before a carriage return.
 - A file with the project's path keeps its other bytes, its mode and its date. A test's change to it reaches no other run, and isn't a leak.
 - A mutant is made from my own file, and then the paths in it are pointed at the workspace. So a path that the mutant itself breaks stays as the mutant has it. `--list` and the report give my own file's lines, columns and text.
 - A path to an excluded file is pointed at the workspace too, where it's missing.

@@ -7,7 +7,7 @@ import io
 import system
 
 // What may stand beside a path, in a shell line or a list of paths.
-const separators = ascii_set(" \t\n:=,;'\"()<>|&")
+const separators = ascii_set(" \t\n:=,;'\"`()[]<>|&")
 
 // The absolute paths that lead into the project, with nothing after the name by which they enter.
 pub data Redirect { entrances: List<Entrance> }
@@ -84,6 +84,9 @@ fn may_precede_path(before: [u8]) -> Bool {
     return true
   }
 
+  // So may the dash of a shell's ${NAME:-/path}.
+  if before.last() == '-' and is_between_words(before[..before.size - 1]) { return true }
+
   last = before.find_last_where(byte => byte != '/') else return true
   separators.has(before[last])
 }
@@ -95,7 +98,7 @@ fn is_between_words(before: [u8]) -> Bool {
 
 fn may_follow_path(after: [u8]) -> Bool {
   next = after.first() else return true
-  next == '/' or separators.has(next)
+  next is '/' | '}' or separators.has(next)
 }
 
 // The project's real path, which is the only spelling that's redirected inside its files.
@@ -111,7 +114,8 @@ pub fn ProjectPath.is_as_long_as(self, path: Str) -> Bool {
 
 // The rule for a file as NOTES.md gives it, which shares nothing with the code.
 spec fn is_separator(byte: u8) -> Bool {
-  byte is ' ' | '\t' | '\n' | ':' | '=' | ',' | ';' | '\'' | '"' | '(' | ')' | '<' | '>' | '|' | '&'
+  byte is ' ' | '\t' | '\n' | ':' | '=' | ',' | ';' | '\'' | '"' | '`'
+    or byte is '(' | ')' | '[' | ']' | '<' | '>' | '|' | '&'
 }
 
 spec fn starts_word(text: [u8], at: Int) -> Bool {
@@ -123,12 +127,14 @@ spec fn may_start_path(text: [u8], at: Int) -> Bool {
     and ((any start in 0..=at {
       starts_word(text, start) and every i in start..at { text[i] == '/' }
     })
+      or (at >= 1 and text[at - 1] == '-' and starts_word(text, at - 1))
       or (at >= 2 and text[at - 2] == '-' and starts_word(text, at - 2))
       or (at >= 2 and text[at - 2] == '#' and text[at - 1] == '!'))
 }
 
 spec fn may_end_path(text: [u8], at: Int) -> Bool {
-  at == text.size or (0 <= at < text.size and (text[at] is '/' | '\r' or is_separator(text[at])))
+  at == text.size
+    or (0 <= at < text.size and (text[at] is '/' | '}' | '\r' or is_separator(text[at])))
 }
 
 spec fn stands_whole(path: [u8], text: [u8], at: Int) -> Bool {
