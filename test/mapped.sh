@@ -24,3 +24,10 @@ linkmut 1 shop -j 1 -- sh -c "$(shop_test "$spoil")"
 expect_shop_verdicts
 expect_text out 'leak price was written to'
 expect_text out '  by the tests of rules.sh:1:21: `-lt` to `-le`'
+
+# A later mutant leaks through the same file in the usual way, so its repair erases both.
+echo 'is_late() { false; }' >> shop/rules.sh
+linkmut 1 shop -j 1 -- sh -c "$(shop_test "$spoil; if is_late; then echo >> price; exit 1; fi")"
+expect_shop_verdicts
+expect_text out '  by the tests of rules.sh:1:21: `-lt` to `-le`'
+expect_text out '  by the tests of rules.sh:4:13: `false` to `true`'
