@@ -16,7 +16,8 @@ import ./workspace { Workspace }
 
 pub data Setup {
   project_name: Text,
-  scratch_path: Text,  // absolute
+  scratch_path: Text,     // absolute
+  can_hide_writes: Bool,  // in the scratch folder
   launcher: Launcher,
   max_running: Int,
 }
@@ -217,6 +218,12 @@ fn Runner.finish(
   claim if succeeds {
     Schedule.accept called
       or (Runner.repair returned _ and not schedule.states.any(state => state is :running))
+  }
+
+  // A repair also erases any write that left no stamp. So where there can be one, no run from
+  // before a repair is kept, however long ago it ended.
+  claim if succeeds and old @setup.can_hide_writes {
+    Runner.repair never called or every state in schedule.states { state is :waiting }
   }
 
   if status is :killed(_) { @orphans.kill_all() }  // It may be the watcher that was killed.

@@ -2,6 +2,7 @@
 import error
 import io
 import ./disk
+import ./file_system { FileSystem }
 import ./launcher { Launcher, Limits }
 import ./links
 import ./leaks { Leak }
@@ -140,9 +141,11 @@ fn run_in(scratch_path: Path, top: io.Folder, real_top: Str, plan: Plan) -> Find
     fail error.other("there's nothing to mutate, so choose files with --mutate")
   }
 
+  real_scratch = io.real_path(scratch_path)
   setup = Setup {
     project_name: real_top.cut_last('/').1 else panic("a real path is absolute"),
-    scratch_path: io.real_path(scratch_path),
+    scratch_path: real_scratch,
+    can_hide_writes: FileSystem.of(real_scratch)?.can_hide_writes() else false,
     launcher: Launcher(plan.command, plan.limits, real_top),
     max_running: plan.max_running,
   }
