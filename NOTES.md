@@ -2,7 +2,6 @@
 
 ## Open questions
 - **What if only one file's new date sets off a step of the build?** The side-by-side clean runs date all the files that have mutants at once. If one of those is generated from another, that step runs too, unless their old dates were equal or the tool compares only whole seconds. Then only a mutant's run takes the step, and rule 7 can fail. Closing that would take a clean run for each file.
-- **Should a repair on tmpfs repeat the runs that have finished?** There a write through a memory mapping leaves no stamp, and is found only at the end of the round. If a later run damages the same file in the usual way, the repair erases both. A mutant that failed in between then stays caught, against rules 2 and 3. Closing that would take repeating the whole round after any leak on tmpfs, so it's left as it is.
 
 ## Rules that must always hold
 1. My own project is never touched.
@@ -19,6 +18,7 @@
 - The first and last clean runs keep the project's dates. In a mutant's run, only the altered file looks new.
 - In the side-by-side clean runs, the new dates are a microsecond apart, in the reverse of the files' old order. So a source that's generated from another looks out of date.
 - Removing, replacing or linking to a linked file counts as a leak, since it can't be told from a change that was undone.
+- If TMPDIR is on tmpfs, a leak throws out the round's finished runs too. A write through a memory mapping leaves no stamp there, and the repair could erase one.
 - A test that damages the snapshot of a file that already has real copies ends the session, with exit code 2. So does a command that can't be started.
 - The tests have no input and no terminal. Their TMPDIR is private to the run, and they don't inherit variables whose names begin with STET_.
 - The first two rounds of clean runs have no timeout. If one fails, the last 4,000 bytes of its output are shown. All other output is discarded.

@@ -240,7 +240,13 @@ fn Runner.finish(
     schedule.accept(job, Run { ending: ending_of(status), time, output, was_redated })
     for edit leak in @leaks { leak.trace_to(jobs[job], changed_copies) }
   } else {
-    @repair(damaged, schedule.throw_out_running().map(thrown_out => jobs[thrown_out]))
+    thrown_out = if @setup.can_hide_writes {
+      schedule.throw_out_all()
+    } else {
+      schedule.throw_out_running()
+    }
+
+    @repair(damaged, thrown_out.map(other => jobs[other]))
   }
 }
 

@@ -62,6 +62,19 @@ pub fn Schedule.throw_out_running(edit self) -> List<Size> {
   thrown_out
 }
 
+// Puts the finished jobs back to wait too, and returns those and the running ones.
+pub fn Schedule.throw_out_all(edit self) -> List<Size> {
+  claim @states.size == old @states.size and every state in @states { state is :waiting }
+
+  var thrown_out = List<Size>()
+  for job, state in @states {
+    if state is not :waiting { thrown_out.push(job) }
+  }
+
+  @states = List.filled(@states.size, State.waiting)
+  thrown_out
+}
+
 // Returns each job's run, once all are done.
 pub fn Schedule.results(self) -> List<Run>? {
   claim (result is not none) == @states.all(state => state is :done(_))

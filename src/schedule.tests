@@ -19,3 +19,11 @@ test "the jobs that are thrown out run again, and the finished ones don't" {
   expect schedule.throw_out_running() == [0, 2]
   expect schedule.start_next() == 0 and schedule.start_next() == 2 and schedule.start_next() == 3
 }
+
+test "when all are thrown out, the finished ones run again too" {
+  var schedule = Schedule(3, 2)
+  for _ in 0..2 { _ = schedule.start_next() }
+  schedule.accept(0, exit(0))
+  expect schedule.throw_out_all() == [0, 1]
+  expect schedule.start_next() == 0 and schedule.start_next() == 1
+}
