@@ -18,6 +18,7 @@
 - The first and last clean runs keep the project's dates. In a mutant's run, only the altered file looks new.
 - In the side-by-side clean runs, the new dates are a microsecond apart, in the reverse of the files' old order. So a source that's generated from another looks out of date.
 - Removing, replacing or linking to a linked file counts as a leak, since it can't be told from a change that was undone.
+- An exclusive lock on a linked file counts as a leak, except with `--jobs 1`. It throws out the round's finished runs too, and isn't traced to one of them.
 - If TMPDIR is on tmpfs, a leak throws out the round's finished runs too. A write through a memory mapping leaves no stamp there, and the repair could erase one.
 - A test that damages the snapshot of a file that already has real copies ends the session, with exit code 2. So does a command that can't be started.
 - The tests have no input and no terminal. Their TMPDIR is private to the run, and they don't inherit variables whose names begin with STET_.

@@ -2,8 +2,8 @@
 import io
 import system
 
-// `kind` is a name such as "ext4".
-pub data FileSystem { kind: Text }
+// `kind` is a name such as "ext4", and `device` has its major and minor numbers.
+pub data FileSystem { kind: Text, device: List<Int> }
 
 // Returns none where /proc isn't mounted.
 pub fn FileSystem.of(real_path: Str) -> FileSystem? {
@@ -18,9 +18,13 @@ fn find_mount(mounts: Str, real_path: Str) -> FileSystem? {
   var found: FileSystem? = none, longest = 0
   for line in mounts.lines() {
     (before, some(after)) = line.cut_text(" - ") else continue
-    place = before.split(' ').get(4) else continue
+    [_, _, device, _, place, ..] = before.split(' ').list() else continue
     if place.size >= longest and path.starts_with("{place.trim_suffix("/")}/") {
-      found = FileSystem { kind: after.cut(' ').0 }
+      found = FileSystem {
+        kind: after.cut(' ').0,
+        device: device.split(':').filter_map(number => number.to_int()),
+      }
+
       longest = place.size
     }
   }
@@ -34,3 +38,19 @@ fn escaped(path: Str) -> Text {
 
 // Whether a write through a memory mapping can leave a file's times as they were.
 pub fn FileSystem.can_hide_writes(self) -> Bool { @kind is "tmpfs" | "ramfs" }
+
+// Returns the inodes that some process has an exclusive lock on, or is waiting for one.
+pub fn FileSystem.locked_inodes(self) -> Set<Int> {
+  locks = io.read_text("/proc/locks") catch io.Error { reason: :missing, .. } { "" }
+  @find_locks(locks)
+}
+
+// A line ends with "WRITE PID MAJOR:MINOR:INODE FROM TO", and those two numbers are in hex.
+fn FileSystem.find_locks(self, locks: Str) -> Set<Int> {
+  Set.of(locks.lines().filter_map(line => {
+    ["WRITE", _, file, _, _] = line.words().list().last_items(5) else return none
+    [major, minor, inode] = file.split(':').list() else return none
+    is_here = @device == [try major.parse_digits(16), try minor.parse_digits(16)]
+    if is_here { inode.to_int() } else { none }
+  }))
+}

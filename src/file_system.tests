@@ -16,3 +16,14 @@ test "a folder is on the last mount at the nearest place above it" {
   )
   expect find_mount(mounts, path)?.kind == kind
 }
+
+test "only the exclusive locks on this file system count, and those that are waited for" {
+  locks = """
+    1: FLOCK  ADVISORY  WRITE 9337 103:12:11 0 EOF
+    2: POSIX  ADVISORY  READ 9338 103:12:12 128 128
+    3: OFDLCK ADVISORY  READ -1 103:12:13 0 EOF
+    3: -> OFDLCK ADVISORY  WRITE -1 103:12:13 0 EOF
+    4: POSIX  ADVISORY  WRITE 412 00:1a:14 0 EOF
+    """
+  expect find_mount(mounts, "/srv/a")?.find_locks(locks) == Set.of([11, 13])
+}

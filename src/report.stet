@@ -94,7 +94,10 @@ fn describe_leak(leak: Leak, sources: [Source]) -> Text {
     } else {
       var suspects = copy leak.suspects
       suspects.dedup()
-      text.add(list_jobs("just once, perhaps by the tests of", suspects, sources))
+
+      // A lock isn't traced, since it leaves nothing on a real copy.
+      how_often = if file.value is :locked { "" } else { "just once, " }
+      text.add(list_jobs("{how_often}perhaps by the tests of", suspects, sources))
     }
   }
 

@@ -4,6 +4,7 @@ import error
 import exec
 import io
 import tasks
+import ./file_system { FileSystem }
 import ./launcher { Launcher, Places }
 import ./leaks { Leak }
 import ./mutants { Job, Source }
@@ -16,11 +17,13 @@ import ./workspace { Workspace }
 
 pub data Setup {
   project_name: Text,
-  scratch_path: Text,     // absolute
-  can_hide_writes: Bool,  // in the scratch folder
+  scratch_path: Text,        // absolute
+  file_system: FileSystem?,  // the scratch folder's
   launcher: Launcher,
   max_running: Int,
 }
+
+fn Setup.can_hide_writes(self) -> Bool { @file_system?.can_hide_writes() else false }
 
 type Active { workspace: Workspace, started: MonotonicTime, has_log: Bool }
 
@@ -114,6 +117,9 @@ fn Runner.run_until_intact(edit self, jobs: [Job], timeout: Duration?) -> List<R
 
 const progress_interval = 10s
 
+// A look at the kernel's list of locks takes several milliseconds, which is too long for every run.
+const lock_interval = 250ms
+
 fn Runner.run_each(edit self, jobs: [Job], timeout: Duration?) -> List<Run> {
   claim if succeeds {
     result.size == jobs.size and every job, run in result { was_kept(job, run) }
@@ -127,6 +133,8 @@ fn Runner.run_each(edit self, jobs: [Job], timeout: Duration?) -> List<Run> {
   }
 
   var schedule = Schedule(jobs.size, @setup.max_running), last_progress = Clock.monotonic()
+  can_share_locks = @setup.max_running > 1 and @setup.file_system is not none
+  var next_look = Clock.monotonic() + if can_share_locks { lock_interval } else { forever }
   loop {
     invariant schedule.states.size == jobs.size and are_all_kept(schedule)
 
@@ -137,13 +145,31 @@ fn Runner.run_each(edit self, jobs: [Job], timeout: Duration?) -> List<Run> {
     }
 
     @start_waiting(edit schedule, jobs, timeout)
-    @processes.wait()
+    tasks.limit_waits(next_look - Clock.monotonic(), () => @processes.wait())
     if tasks.is_canceled() { fail error.other("interrupted") }
+    if Clock.monotonic() >= next_look {
+      @look_for_locks(edit schedule, jobs)
+      next_look = Clock.monotonic() + lock_interval
+    }
+
     while @processes.next() is some(event) {
       invariant schedule.states.size == jobs.size and are_all_kept(schedule)
 
       if event is :exited(job, result) { @finish(edit schedule, jobs, job, result.status) }
     }
+  }
+}
+
+// Nothing says how long a lock has been held, so any of the round's runs may have met it.
+fn Runner.look_for_locks(edit self, edit schedule: Schedule, jobs: [Job]) {
+  claim schedule.states.size == old schedule.states.size
+  claim schedule.states == old schedule.states
+    or every state in schedule.states { state is :waiting }
+
+  file_system = @setup.file_system else return
+  locked = @snapshot.find_locked(file_system.locked_inodes())
+  if not locked.is_empty() {
+    @repair(locked, schedule.throw_out_all().map(job => jobs[job]))
   }
 }
 
@@ -222,7 +248,7 @@ fn Runner.finish(
 
   // A repair also erases any write that left no stamp. So where there can be one, no run from
   // before a repair is kept, however long ago it ended.
-  claim if succeeds and old @setup.can_hide_writes {
+  claim if succeeds and (old @setup).can_hide_writes() {
     Runner.repair never called or every state in schedule.states { state is :waiting }
   }
 
@@ -240,7 +266,7 @@ fn Runner.finish(
     schedule.accept(job, Run { ending: ending_of(status), time, output, was_redated })
     for edit leak in @leaks { leak.trace_to(jobs[job], changed_copies) }
   } else {
-    thrown_out = if @setup.can_hide_writes {
+    thrown_out = if @setup.can_hide_writes() {
       schedule.throw_out_all()
     } else {
       schedule.throw_out_running()

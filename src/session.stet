@@ -145,7 +145,7 @@ fn run_in(scratch_path: Path, top: io.Folder, real_top: Str, plan: Plan) -> Find
   setup = Setup {
     project_name: real_top.cut_last('/').1 else panic("a real path is absolute"),
     scratch_path: real_scratch,
-    can_hide_writes: FileSystem.of(real_scratch)?.can_hide_writes() else false,
+    file_system: FileSystem.of(real_scratch),
     launcher: Launcher(plan.command, plan.limits, real_top),
     max_running: plan.max_running,
   }

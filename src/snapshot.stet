@@ -204,6 +204,17 @@ pub fn Snapshot.find_damage(self) -> Map<Text, Damage> {
   damaged
 }
 
+// Returns the files that have one of these inodes. A lock leaves no stamp, but it's held against
+// every workspace that's linked to the file.
+pub fn Snapshot.find_locked(self, inodes: Set<Int>) -> Map<Text, Damage> {
+  var locked = Map<Text, Damage>()
+  for path, stamp in @expected {
+    if inodes.has(stamp.inode) { locked[path] = :locked }
+  }
+
+  locked
+}
+
 // Whether the file at `place` still has the bytes that the project had at `path`.
 pub fn Snapshot.has_original_bytes(self, path: Str, place: Str) -> Bool {
   disk.have_same_bytes(@scratch, in_reserve(path), place)

@@ -21,6 +21,7 @@ pub table Damage | description: Str {
   written        | "was written to"
   mode           | "had its mode changed"
   touched        | "was removed, replaced, linked to, or changed and put back"
+  locked         | "was locked"
 }
 
 // Returns none if the file is gone.
