@@ -79,3 +79,8 @@ test "each mutant is at its line and column, and none is the original or the sam
     expect change.line == lines_so_far.size and change.column - 1 == lines_so_far.last()?.size
   }
 }
+
+test "an unusual string doesn't hide the code after it" {
+  expect altered("a.rs", `f(r"\"); a == b; f("c == d")`) == [`f(r"\"); a != b; f("c == d")`]
+  expect altered("a.sh", "cat <<END|sort\nEND\na -eq b") == ["cat <<END|sort\nEND\na -ne b"]
+}
