@@ -84,3 +84,49 @@ test "an unusual string doesn't hide the code after it" {
   expect altered("a.rs", `f(r"\"); a == b; f("c == d")`) == [`f(r"\"); a != b; f("c == d")`]
   expect altered("a.sh", "cat <<END|sort\nEND\na -eq b") == ["cat <<END|sort\nEND\na -ne b"]
 }
+
+// Each of a language's ways to write a string or a comment, with the most that it may hold.
+table Quoted      | extension: Str | text: Str {
+  c_string        | "c"            | `"\" == \\"`
+  c_comment       | "c"            | "/* /* == */"
+  cpp_raw         | "cpp"          | "R\"(\" ==\n\\)\""
+  cpp_tagged      | "cpp"          | `u8R"x()" == )x"`
+  cpp_macro       | "cpp"          | `COLOR"( == "`
+  verbatim        | "cs"           | "@\"\"\" ==\n\\\""
+  verbatim_format | "cs"           | `@$" == \"`
+  java_comment    | "java"         | "/* /* == */"
+  kotlin_comment  | "kt"           | "/* /* */ == */"
+  swift_comment   | "swift"        | "/* /* */ == */"
+  rust_comment    | "rs"           | "/* /* */ == */"
+  rust_raw        | "rs"           | `r" == \"`
+  rust_hashes     | "rs"           | `br##""# == "##`
+  rust_name       | "rs"           | "r#type"
+  go_raw          | "go"           | "` == \\`"
+  template        | "js"           | "`$\{c ? ` == ` : \{}} == `"
+  template_regex  | "ts"           | "`$\{c.replace(/['`]/, '}')} == `"
+  python_raw      | "py"           | `r"\" == "`
+  ruby_format     | "rb"           | `"#{f("' == ")} == "`
+  ruby_document   | "rb"           | "f(<<~END, c)\n \" == \n  END"
+  ruby_comment    | "rb"           | "=begin\n \" == \n=end"
+  ruby_append     | "rb"           | "c << D <<e"
+  shell_command   | "sh"           | `"$(echo "' == ") == "`
+  shell_escapes   | "sh"           | `$'\' == '`
+  piped_document  | "sh"           | "cat <<END|sort\n' == \nEND"
+  saved_document  | "sh"           | "cat <<\\END>out\n' == \nEND"
+  spaced_document | "sh"           | "cat <<- 'THE END'\n' == \n\tTHE END"
+  quoted_document | "sh"           | "\"$(cat <<END\n' \" == \nEND\n)\""
+}
+
+test "in any mix of a language's strings and comments, exactly the code between them is mutated" (
+  drawn: List<Quoted>,
+) {
+  extension = each(Quoted.all).extension
+  var text = "", lines_of_code = List<Int>()
+  for quoted in drawn.filter(quoted => quoted.extension == extension) {
+    text.add("{quoted.text}\na == b\n")
+    lines_of_code.push(text.count("\n"))
+  }
+
+  found = changes(Source { path: "a.{extension}", contents: text.bytes })
+  expect found.map(change => change.line) == lines_of_code
+}
