@@ -9,6 +9,7 @@ pub table Language | has_comments_of_c: Bool | has_single_quoted_strings: Bool
   c          | true  | false | false
   go         | true  | false | false
   java       | true  | false | true
+  kotlin     | true  | false | true
   rust       | true  | false | true
   cpp        | true  | false | true
   javascript | true  | true  | false
@@ -22,7 +23,8 @@ pub table Language | has_comments_of_c: Bool | has_single_quoted_strings: Bool
 table language_of_extension(extension: Str) -> Language {
   "c"                                    => :c
   "go"                                   => :go
-  "java" or "kt" or "cs" or "swift"      => :java
+  "java" or "cs"                         => :java
+  "kt" or "swift"                        => :kotlin
   "rs"                                   => :rust
   "h" or "cc" or "cpp" or "cxx" or "hpp" => :cpp
   "js" or "mjs" or "cjs"                 => :javascript

@@ -21,12 +21,14 @@ type Scanner {
   arithmetic_depth: Size = 0,
   // The word that ends the here-document which begins on the next line.
   document_end: [u8]? = none,
+  // How many strings this code is inside, as in "$(echo "$(date)")".
+  nesting: Size = 0,
 }
 
 pub fn tokens(source: [u8], language: Language) -> List<Token> {
   var scanner = Scanner { source, language }, found = List<Token>()
   while scanner.at < source.size {
-    if scanner.skip_comment() or scanner.skip_string() or scanner.skip_document() { continue }
+    if scanner.skip_text() { continue }
     from = scanner.at
     if scanner.step() {
       found.push(Token { from, to: scanner.at, is_shell_word: scanner.is_in_shell_command() })
@@ -72,14 +74,16 @@ fn Scanner.step(edit self) -> Bool {
   false
 }
 
+fn Scanner.skip_text(edit self) -> Bool { @skip_comment() or @skip_string() or @skip_document() }
+
 fn Scanner.skip_comment(edit self) -> Bool {
   if @language.has_comments_of_c and @sees("/*") {
-    @at = if @source[@at + 2..].find_bytes("*/") is some(size) {
-      @at + size + 4
-    } else {
-      @source.size
-    }
+    @skip_block_comment()
+    return true
+  }
 
+  if @language is :ruby and @sees("=begin") and (@at == 0 or @source[@at - 1] == '\n') {
+    @at = @end_of("\n=end", from: @at) else @source.size
     return true
   }
 
@@ -94,8 +98,30 @@ fn Scanner.skip_comment(edit self) -> Bool {
   is_line_comment
 }
 
+fn Scanner.skip_block_comment(edit self) {
+  var open = 1
+  @at += 2
+  while open > 0 and @at < @source.size {
+    if @sees("*/") {
+      open -= 1
+      @at += 2
+    } else if @sees("/*") and @language is :rust | :kotlin {
+      open += 1
+      @at += 2
+    } else {
+      @at += 1
+    }
+  }
+}
+
+// Returns where the next `text` ends.
+fn Scanner.end_of(self, text: [u8], from: Size) -> Size? {
+  offset = try @source[from..].find_bytes(text)
+  from + offset + text.size
+}
+
 fn Scanner.skip_string(edit self) -> Bool {
-  @at = @string_end() else return false
+  @at = (@raw_string_end() else @string_end()) else return false
   true
 }
 
@@ -106,6 +132,7 @@ fn Scanner.string_end(self) -> Size? {
     '"' if @sees(`"""`) and not is_shell => @find_closing(`"""`, spans_lines: true)
     '"' => @find_closing(`"`, spans_lines: @language is :shell | :rust | :ruby)
     '`' => @find_closing("`", spans_lines: true, has_escapes: @language is not :go)
+    '\'' if is_shell and @source[..@at].ends_with("$") => @find_closing("'", spans_lines: true)
     '\'' if is_shell => @find_closing("'", spans_lines: true, has_escapes: false)
     '\'' if @language is :python and @sees("'''") => @find_closing("'''", spans_lines: true)
     '\'' if @language.has_single_quoted_strings or @sees(`'\`) => @find_closing("'")
@@ -116,6 +143,38 @@ fn Scanner.string_end(self) -> Size? {
     '/' if @may_begin_regex() => @find_closing("/")
     else => none
   }
+}
+
+// A raw string has no escapes. It's r#"…"# in Rust, R"tag(…)tag" in C++, and @"…" in C#.
+fn Scanner.raw_string_end(self) -> Size? {
+  match @language {
+    :rust => {
+      hashes = try @after_any(["r", "br", "cr"])
+      quote = @source.skip(hashes, "#")
+      if @source.get(quote) != '"' { return none }
+      @end_of(concat(["\"", @source[hashes..quote]]), from: quote + 1) else @source.size
+    }
+    :cpp => {
+      tag = try @after_any([`R"`, `LR"`, `uR"`, `UR"`, `u8R"`])
+      size = try @source[tag..].first_items(max_tag_size + 1).find('(')
+      @end_of(concat([")", @source[tag..tag + size], "\""]), from: tag + size) else @source.size
+    }
+    :java => {
+      var end = try @end_of("\"", from: try @after_any([`@"`, `@$"`]))
+
+      // A quote inside it is doubled.
+      while @source.get(end) == '"' { end = try @end_of("\"", from: end + 1) }
+      end
+    }
+    else => none
+  }
+}
+
+const max_tag_size = 16  // This is C++'s own limit.
+
+fn Scanner.after_any(self, prefixes: [Str]) -> Size? {
+  prefix = try prefixes.first_where(prefix => @sees(prefix))
+  @at + prefix.size
 }
 
 // A slash divides if it follows an operand.
@@ -135,17 +194,52 @@ fn Scanner.find_closing(
   var at = @at + quote.size
   while at < @source.size and (spans_lines or @source[at] != '\n') {
     if @source[at..].starts_with(quote) { return at + quote.size }
-    at += if has_escapes and @source[at] == '\\' { 2 } else { 1 }
+    if @begins_code(quote, at) {
+      at = @code_end(at + 1) else return @source.size
+    } else {
+      at += if has_escapes and @source[at] == '\\' { 2 } else { 1 }
+    }
   }
 
   none
 }
 
-// Skips the <<END that announces a shell's here-document, or the document itself.
+// Deeper than this, code in a string is taken for plain text, so that no file can fill the stack.
+const max_nesting = 8
+
+// Code inside a string has strings of its own, whose quotes don't close the outer one.
+fn Scanner.begins_code(self, quote: [u8], at: Size) -> Bool {
+  opening = match (@language, quote) {
+    (:shell, ['"']) => "$("
+    (:ruby, ['"']) => "#\{"
+    (:javascript | :typescript, ['`']) => "$\{"
+    else => return false
+  }
+
+  @nesting < max_nesting and @source[at..].starts_with(opening)
+}
+
+// Returns where the code ends that begins with the bracket at `from`.
+fn Scanner.code_end(self, from: Size) -> Size? {
+  opening = @source[from]
+  closing: u8 = if opening == '(' { ')' } else { '}' }
+  var inner = Scanner { source: @source, language: @language, at: from, nesting: @nesting + 1 }
+  var open = 0
+  while inner.at < @source.size {
+    if inner.skip_text() { continue }
+    if @source[inner.at] == opening { open += 1 }
+    if @source[inner.at] == closing { open -= 1 }
+    _ = inner.step()
+    if open == 0 { return inner.at }
+  }
+
+  none
+}
+
+// Skips the <<END that announces a here-document, or the document itself.
 fn Scanner.skip_document(edit self) -> Bool {
-  if @is_in_shell_command() and @sees("<<") and not @sees("<<<") {
-    word = @source[@at + 2..@line_end()].words().first_where(word => word != "-".bytes)
-    @document_end = word?.trim_chars(document_quotes)
+  if @sees("<<") and @announced_end() is some(word) {
+    @document_end = word
     @at += 2
     return true
   }
@@ -163,4 +257,29 @@ fn Scanner.skip_document(edit self) -> Bool {
   true
 }
 
-const document_quotes = ascii_set(`-'"\;)`)
+// Returns the word after this <<, if that announces a here-document.
+fn Scanner.announced_end(self) -> [u8]? {
+  is_indented = @sees("<<-") or @sees("<<~")
+  from = @at + if is_indented { 3 } else { 2 }
+  if @is_in_shell_command() and not @sees("<<<") {
+    return unquoted_word(@source[@source.skip(from, before_shell_word)..], ends_shell_word)
+  }
+
+  // In Ruby, << also appends and shifts, so this goes by the custom of a name in capitals.
+  if @language is not :ruby or not (is_indented or @is_after_space()) { return none }
+  word = unquoted_word(@source[from..], ends_ruby_word)
+  if word.first() is some('A'..='Z') and (is_indented or @source[from] != '"') {
+    word
+  } else {
+    none
+  }
+}
+
+const before_shell_word = ascii_set(" \t\\")
+const ends_shell_word = ascii_set(" \t\r\n;|&<>()`")
+const ends_ruby_word = ascii_set(" \t\r\n;,.)]")
+
+fn unquoted_word(text: [u8], ends: AsciiSet) -> [u8] {
+  if text.first() is some('\'' | '"') { return text[1..].cut(text[0]).0 }
+  text[..text.find_in(ends) else text.size]
+}

@@ -55,6 +55,14 @@ table Piece | text: Str {
   hash      | "#"
   open      | "("
   close     | ")"
+  command   | "\"$("
+  template  | "`$\{"
+  brace     | "}"
+  document  | "<<"
+  dash      | "-"
+  raw       | "r"
+  capital   | "R"
+  at        | "@"
   word      | "é"
   space     | " "
   newline   | "\n"
@@ -70,4 +78,8 @@ test "the tokens of any text are in order, and inside it" (
     expect end <= token.from < token.to <= source.size
     end = token.to
   }
+}
+
+test "strings may be nested to any depth, and left open" {
+  expect scan("a " + `"$(`.repeat(100_000), :shell) == "a"
 }
