@@ -2,6 +2,9 @@
 
 ## Open questions
 - **What if only one file's new date sets off a step of the build?** The side-by-side clean runs date all the files that have mutants at once. If one of those is generated from another, that step runs too, unless their old dates were equal or the tool compares only whole seconds. Then only a mutant's run takes the step, and rule 7 can fail. Closing that would take a clean run for each file.
+- **Should a link that leaves the project be watched, or refused?** Today every run shares what it leads to. If one mutant spoils a file there and a later run puts it right, a mutant that failed in between is called caught, with no warning. Watching it would mean a copy of whatever it leads to, such as a whole Python installation.
+- **Should a run's `chattr` flags on a folder be undone?** Today they reach the next run in that workspace, against rule 6, and so does a new value of an attribute that the folder was made with. Making every folder anew for each run would close that, and would be much slower in a large project.
+- **Should a GLOB that matches nothing be refused?** Today it's ignored. A GLOB starts at the project's top, so an absolute path after `--skip` or `--exclude` does nothing, and neither does `--mutate .`.
 
 ## Rules that must always hold
 1. My own project is never touched.
@@ -21,14 +24,14 @@
 - An exclusive lock on a linked file counts as a leak, except with `--jobs 1`. It throws out the round's finished runs too, and isn't traced to one of them.
 - If TMPDIR is on tmpfs, a leak throws out the round's finished runs too. A write through a memory mapping leaves no stamp there, and the repair could erase one.
 - A test that damages the snapshot of a file that already has real copies ends the session, with exit code 2. So does a command that can't be started.
-- The tests have no input and no terminal. Their TMPDIR is private to the run, and they don't inherit variables whose names begin with STET_.
-- The first two rounds of clean runs have no timeout. If one fails, the last 4,000 bytes of its output are shown. All other output is discarded.
+- The tests have no input. They can still write to /dev/tty, but a run that reads from it or changes its modes is stopped, and counts as failed. Their TMPDIR is private to the run, and they don't inherit variables whose names begin with STET_.
+- The first two rounds of clean runs have no timeout. If one fails, the last 4,000 bytes of its output are shown. That output goes to a file, so `--file-size` limits it too. All other output is discarded.
 - Processes that a run leaves behind are killed at once, and don't change its verdict.
 - Exit code 152 is how a shell reports the CPU limit, so it counts as a timeout.
 - No resource limit is raised above the one that linkmut was started with.
 - A workspace's folder has the project's name, at a new path for each run. That's never just as long as the project's, so a cache that goes by a file's date and size sees that a path in it has changed.
 - Copies keep their modes and modification times, except that their owner can always read them, set-id and sticky bits are dropped, and a time in the future becomes the snapshot's. Sockets, pipes and devices are left out, and hard links within the project become separate files.
-- If a run changes a folder's owner or group, or adds or removes one of its extended attributes or ACLs, that workspace is made anew. It isn't a leak. A folder's `chattr` flags, and the value of an attribute that it was made with, aren't looked at.
+- If a run changes a folder's owner or group, or adds or removes one of its extended attributes or ACLs, that workspace is made anew. It isn't a leak.
 - A link that leaves the project still leads to the same place, which isn't watched for leaks. A link to a folder above the project is refused.
 - A path stands whole if it's between separators, which are a space, a tab, a newline and any of ``:=,;'"`()[]<>|&``. A slash or `}` may follow it. Slashes, an option such as `-I`, or the dash of `${NAME:-` may come first. In a file, it also counts right after `#!`, and before a carriage return.
 - A file with the project's path keeps its other bytes, its mode and its date. A test's change to it reaches no other run, and isn't a leak.
