@@ -1,0 +1,44 @@
+#!/bin/sh
+# A GLOB that matches nothing is pointed out, and no other is.
+set -eu
+. "$(dirname "$0")/helpers.sh"
+
+mkdir -p shop/src shop/lib
+echo 'is_cheap() { [ "$1" -lt 10 ]; }' > shop/src/rules.sh
+echo 'is_five() { [ "$1" -eq 5 ]; }' > shop/lib/five.sh
+echo 'echo hello' > shop/hello.sh
+checks='touch "$HERE/ran"; . src/rules.sh; is_cheap 5 && ! is_cheap 10'
+
+cat > rules_mutants <<'END'
+src/rules.sh:1:21: `-lt` to `-le`
+src/rules.sh:1:21: `-lt` to `-gt`
+END
+
+expect_unmatched() { expect_text err "$1 matches nothing. A GLOB starts at the project's top."; }
+
+expect_refused() {
+  expect_unmatched "--mutate $1"
+  [ ! -s out ] && [ ! -e ran ] || fail "it went on after --mutate $1"
+}
+
+linkmut 2 shop --mutate src --mutate lbi -- sh -c "$checks"
+expect_refused lbi
+linkmut 2 shop --list --mutate .
+expect_refused .
+linkmut 2 shop --list --mutate "$HERE/shop"
+expect_refused "$HERE/shop"
+linkmut 2 shop --list --mutate src --mutate lib --exclude lib
+expect_refused lib
+
+linkmut 0 shop --list --skip shop/lib
+expect_unmatched '--skip shop/lib'
+echo 'lib/five.sh:1:20: `-eq` to `-ne`' | cat - rules_mutants | diff - out
+
+linkmut 0 shop --mutate src --exclude node_modules -- sh -c "$checks"
+expect_unmatched '--exclude node_modules'
+echo '2 mutants: 2 caught, 0 missed, 0 timed out' | diff - out
+
+# A file has matched even if it's skipped, or has no mutants.
+linkmut 0 shop --list --mutate src --mutate lib --mutate hello.sh --skip five.sh
+diff rules_mutants out
+[ ! -s err ] || fail "every GLOB matches"
