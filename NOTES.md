@@ -4,7 +4,6 @@
 - **What if only one file's new date sets off a step of the build?** The side-by-side clean runs date all the files that have mutants at once. If one of those is generated from another, that step runs too, unless their old dates were equal or the tool compares only whole seconds. Then only a mutant's run takes the step, and rule 7 can fail. Closing that would take a clean run for each file.
 - **Should a link that leaves the project be watched, or refused?** Today every run shares what it leads to. If one mutant spoils a file there and a later run puts it right, a mutant that failed in between is called caught, with no warning. Watching it would mean a copy of whatever it leads to, such as a whole Python installation.
 - **Should a run's `chattr` flags on a folder be undone?** Today they reach the next run in that workspace, against rule 6, and so does a new value of an attribute that the folder was made with. Making every folder anew for each run would close that, and would be much slower in a large project.
-- **Should a GLOB that matches nothing be refused?** Today it's ignored. A GLOB starts at the project's top, so an absolute path after `--skip` or `--exclude` does nothing, and neither does `--mutate .`.
 
 ## Rules that must always hold
 1. My own project is never touched.
@@ -15,6 +14,7 @@
 6. A workspace differs from the snapshot by one small change, by the paths that lead to it in place of the project, and by nothing that an earlier run left.
 7. A mutant isn't called a timeout, or caught, just because its file's new date set off a rebuild.
 8. Tests that follow my project's real path from one of its text files reach their own workspace, and never my project or another run's workspace.
+9. A GLOB that matches nothing never passes unremarked, and one that matches something is never complained of.
 
 ## Other rules
 - A timeout is neither caught nor missed, and doesn't change the exit code. Running out of CPU time is a timeout, but a loop that fails first on the memory or file-size limit is caught.
@@ -38,6 +38,8 @@
 - A mutant is made from my own file, and then the paths in it are pointed at the workspace. So a path that the mutant itself breaks stays as the mutant has it. `--list` and the report give my own file's lines, columns and text.
 - A path to an excluded file is pointed at the workspace too, where it's missing.
 - Files with a NUL byte and symbolic links are never mutated. By default, nor is a file that the command's first two words name.
+- A GLOB has to match something below the project's top. What's inside an excluded folder never counts, and for `--mutate` and `--skip`, nothing that's excluded does. A file that's skipped or has no mutants counts, and a socket, pipe or device doesn't.
+- A GLOB is judged as a whole, so `{src,lbi}` has matched if either does. One that's given twice is named twice.
 - A temporary folder inside the project is refused.
 - SIGINT, SIGTERM and SIGHUP stop the tests and remove the workspaces, and nothing is reported. After SIGKILL the tests still stop, but the linkmut-* folder stays.
 - For each leak, the report names at most ten files, and ten runs for each file.

@@ -16,7 +16,7 @@ import ./report
 import ./runner
 import ./schedule
 import ./snapshot
-import ./selection { Patterns, Selection }
+import ./selection { Glob, Patterns, Selection }
 import ./session { Plan }
 import ./verdicts { CleanRunFailed }
 
@@ -116,6 +116,28 @@ fn plan_of(options: Options) -> Plan {
   }
 }
 
+fn globs_of(options: Options) -> List<Glob> {
+  options.mutate.map(text => Glob { option: :mutate, text })
+    + options.skip.map(text => Glob { option: :skip, text })
+    + options.exclude.map(text => Glob { option: :exclude, text })
+}
+
+// Names each GLOB that matches nothing, and returns whether the work can go on. It doesn't share
+// the session's listing: standard error may be a file in the project, and a line that's printed
+// after that listing would be taken for a change that the tests made.
+fn check_globs(project_path: Path, globs: [Glob], excluded: Patterns) -> Bool {
+  if globs.is_empty() { return true }
+  paths = project.visible_paths(io.Folder.open_to_read(project_path), excluded)
+  var can_go_on = true
+  for glob in globs {
+    if glob.has_match(paths, excluded) { continue }
+    io.print_error(report.unmatched(glob))
+    if glob.option is :mutate { can_go_on = false }
+  }
+
+  can_go_on
+}
+
 fn list_mutants(project_path: Path, plan: Plan) -> u8 {
   top = io.Folder.open_to_read(project_path)
   sources = project.read_sources(top, project.list(top, plan.excluded), plan.selection)
@@ -159,14 +181,16 @@ fn test_mutants(project_path: Path, plan: Plan) -> u8 {
 
 fn run(options: Options) -> u8 {
   claim if succeeds and not options.list {
-    last test_mutants(_, plan) returned exit_code
-      and result == exit_code
-      and plan.timeout_factor == options.timeout_factor
-      and (options.jobs is none or options.jobs == plan.max_running)
+    (check_globs returned false and result == 2)
+      or (last test_mutants(_, plan) returned exit_code
+        and result == exit_code
+        and plan.timeout_factor == options.timeout_factor
+        and (options.jobs is none or options.jobs == plan.max_running))
   }
 
   plan = plan_of(options)
   path = options.project.path()
+  if not check_globs(path, globs_of(options), plan.excluded) { return could_not_work }
   if options.list { list_mutants(path, plan) } else { test_mutants(path, plan) }
 }
 

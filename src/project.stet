@@ -38,6 +38,15 @@ pub fn list(top: io.Folder, excluded: Patterns) -> List<Entry> {
   entries
 }
 
+// Returns the paths of the files, folders and links below the top. That includes those that are
+// excluded, but nothing inside them.
+pub fn visible_paths(top: io.Folder, excluded: Patterns) -> List<Text> {
+  top
+    .walk(enter: path => not excluded.covers(path))
+    .filter(found => found.stat.kind is :file | :folder | :link)
+    .map(found => found.name)
+}
+
 // Returns the path of something that has changed since it was `listed`, if anything has.
 pub fn find_change(top: io.Folder, listed: [Entry], excluded: Patterns) -> Text? {
   now = list(top, excluded) catch e { return "{e.path}" }

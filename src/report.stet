@@ -2,6 +2,7 @@
 import printf
 import ./leaks { Leak }
 import ./mutants { Job, Mutant, Source }
+import ./selection { Glob }
 import ./session { Findings }
 import ./verdicts { CleanRunFailed, Verdict }
 
@@ -122,6 +123,12 @@ pub fn findings(found: Findings) -> Text {
     + list_with_verdict(found, :timeout)
     + list_with_verdict(found, :missed)
     + summary(found.verdicts)
+}
+
+pub fn unmatched(glob: Glob) -> Text {
+  label = if glob.option is :mutate { "linkmut" } else { "warning" }
+  text = printf.replace_control_chars(glob.text)
+  "{label}: --{glob.option.name} {text} matches nothing. A GLOB starts at the project's top."
 }
 
 pub fn clean_run_failure(failure: CleanRunFailed) -> Text {

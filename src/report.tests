@@ -1,5 +1,6 @@
 import ./leaks { Leak }
 import ./mutants { Job, Source }
+import ./selection { Glob }
 import ./session { Findings }
 import ./stamps { Damage }
 import ./verdicts { CleanRunFailed, Run, Verdict }
@@ -33,6 +34,11 @@ test "a long line is shown only near the change" {
 test "a name or a line can't forge the report, or control the terminal" {
   report = report_of("a\nmissed b.c", "x++ \u{1b}[2J", [:missed])
   expect report.lines().size == 5 and not report.contains("\u{1b}")
+}
+
+test "a GLOB that matches nothing gets one line, whatever is in it" {
+  expect unmatched(Glob { option: :skip, text: "a\nb" })
+    == "warning: --skip a\u{fffd}b matches nothing. A GLOB starts at the project's top."
 }
 
 test "a failed clean run is shown with its output" {

@@ -2,11 +2,15 @@
 import glob
 import ./languages
 
+fn read_pattern(text: Str) -> glob.Pattern {
+  glob.Pattern.read(text.trim_suffix("/"), glob.Options {})
+}
+
 // Patterns that each match a path, or a folder and everything below it.
 pub type Patterns { globs: List<glob.Pattern> = [] }
 
 pub fn Patterns.new(texts: [Text]) -> Patterns {
-  Patterns { globs: texts.map(text => glob.Pattern.read(text.trim_suffix("/"), glob.Options {})) }
+  Patterns { globs: texts.map(text => read_pattern(text)) }
 }
 
 pub fn Patterns.covers(self, path: Str) -> Bool {
@@ -17,6 +21,16 @@ pub fn Patterns.covers(self, path: Str) -> Bool {
   }
 
   true
+}
+
+// A GLOB as it was typed, and the option that it came after.
+pub data Glob { option: GlobOption, text: Text }
+pub type GlobOption = mutate | skip | exclude
+
+// `paths` are those of `project.visible_paths`. What's excluded counts only for --exclude.
+pub fn Glob.has_match(self, paths: [Text], excluded: Patterns) -> Bool {
+  pattern = read_pattern(@text)
+  paths.any(path => pattern.matches(path) and (@option is :exclude or not excluded.covers(path)))
 }
 
 // Tests, other people's code and build output.

@@ -42,3 +42,9 @@ echo '2 mutants: 2 caught, 0 missed, 0 timed out' | diff - out
 linkmut 0 shop --list --mutate src --mutate lib --mutate hello.sh --skip five.sh
 diff rules_mutants out
 [ ! -s err ] || fail "every GLOB matches"
+
+# A warning isn't taken for a change to the project, even if it's written there.
+"$PROGRAM" shop --mutate src --skip lbi -- sh -c "$checks" > out 2> shop/errors
+mv shop/errors err
+expect_unmatched '--skip lbi'
+! grep -q changed err || fail "the tests didn't change the project"
