@@ -224,11 +224,7 @@ fn planned_tests(_name: Str) -> u8 {
   if behave() catch _ { false } { 0 } else { 1 }
 }
 
-test "whoever leaks and whenever, each mutant gets the verdict that it would get alone" (
-  behaviors: Behaviors,
-) with scenarios {
-  code = "True\n".repeat(behaviors.size)
-  plan = json.encode(behaviors)
+fn with_planned_tests(code: Str, plan: Str, scene: fn()) {
   files: List<(Str, [u8])> = [
     ("p/code.py", code),
     ("p/plan", plan),
@@ -241,28 +237,65 @@ test "whoever leaks and whenever, each mutant gets the verdict that it would get
     settings: ["TMPDIR=/tmp"],
     files: files,
     other_programs: planned_tests,
-    () => {
-      report = run_command("p -j 3 -- check").stdout
-      for index, behavior in behaviors {
-        mutant = "code.py:{index + 1}:1: `True` to `False`"
-        listed = report.lines().filter(line => line.ends_with(mutant) and not line.starts_with(" "))
-        expect listed.join("")
-          == if behavior.outcome is :fails_test {
-            ""
-          } else {
-            "{behavior.outcome.verdict} {mutant}"
-          }
+    scene,
+  )
+}
 
-        if behavior.mischief is :behaves { expect not report.contains("by the tests of {mutant}") }
+test "whoever leaks and whenever, each mutant gets the verdict that it would get alone" (
+  behaviors: Behaviors,
+) with scenarios {
+  code = "True\n".repeat(behaviors.size)
+  plan = json.encode(behaviors)
+  with_planned_tests(code, plan, () => {
+    report = run_command("p -j 3 -- check").stdout
+    for index, behavior in behaviors {
+      mutant = "code.py:{index + 1}:1: `True` to `False`"
+      listed = report.lines().filter(line => line.ends_with(mutant) and not line.starts_with(" "))
+      expect listed.join("")
+        == if behavior.outcome is :fails_test { "" } else { "{behavior.outcome.verdict} {mutant}" }
+
+      if behavior.mischief is :behaves { expect not report.contains("by the tests of {mutant}") }
+    }
+
+    caught = behaviors.count(behavior => behavior.outcome is :fails_test)
+    expect report.contains(": {caught} caught,")
+    expect report.contains("leak ") == behaviors.any(behavior => behavior.mischief is not :behaves)
+    expect scenarios.read_file("p/first") == "good" and scenarios.read_file("p/code.py") == code
+  })
+}
+
+type Outcomes = List<Outcome> where 1 <= it.size <= 6
+
+test "there's a warning exactly if all were missed or most timed out, and it changes nothing" (
+  outcomes: Outcomes,
+) with scenarios {
+  plan = json.encode(outcomes.map(outcome => Behavior {
+    outcome,
+    mischief: :behaves,
+    is_second_file: false,
+    delay: 0,
+  }))
+
+  code = "True\n".repeat(outcomes.size)
+  with_planned_tests(code, plan, () => {
+    ended = run_command("p -j 3 -- check")
+    caught = outcomes.count(outcome => outcome is :fails_test)
+    missed = outcomes.count(outcome => outcome is :passes)
+    timeouts = outcomes.count(outcome => outcome is :hangs)
+    warnings = ended.stderr.lines().filter(line => line.starts_with("warning"))
+    expect warnings.map(line => copy line.cut('.').0).join("\n")
+      == if caught + timeouts == 0 {
+        "warning: every mutant was missed"
+      } else if timeouts > caught + missed {
+        "warning: most mutants timed out"
+      } else {
+        ""
       }
 
-      caught = behaviors.count(behavior => behavior.outcome is :fails_test)
-      expect report.contains(": {caught} caught,")
-      expect report.contains("leak ")
-        == behaviors.any(behavior => behavior.mischief is not :behaves)
-      expect scenarios.read_file("p/first") == "good" and scenarios.read_file("p/code.py") == code
-    },
-  )
+    expect ended.exit_code == if missed > 0 { 1 } else { 0 }
+    expect ended.stdout.ends_with(": {caught} caught, {missed} missed, {timeouts} timed out\n")
+    expect not ended.stdout.contains("warning")
+  })
 }
 
 // One source file of a project that's already built. With no `outcome`, it has no mutant.
