@@ -15,6 +15,7 @@
 7. A mutant isn't called a timeout, or caught, just because its file's new date set off a rebuild.
 8. Tests that follow my project's real path from one of its text files reach their own workspace, and never my project or another run's workspace.
 9. A GLOB that matches nothing never passes unremarked, and one that matches something is never complained of.
+10. A warning never changes the report or the exit code.
 
 ## Other rules
 - A timeout is neither caught nor missed, and doesn't change the exit code. Running out of CPU time is a timeout, but a loop that fails first on the memory or file-size limit is caught.

@@ -168,6 +168,20 @@ fn test_mutants(project_path: Path, plan: Plan) -> u8 {
     }
   }
 
+  // The report is followed by a warning exactly if there's a doubt about its verdicts.
+  claim before report.warning(doubt) {
+    io.write_stdout returned _
+      and last session.run returned findings
+      and verdicts.doubt(findings.verdicts) == doubt
+  }
+
+  claim if succeeds and result != 3 {
+    last session.run returned findings
+      and if verdicts.doubt(findings.verdicts) is some(doubt) {
+        last io.print_error(line) returned _ and line == report.warning(doubt)
+      }
+  }
+
   // /tmp is often in memory, which is no place for copies of a large project.
   scratch_place = settings.path("TMPDIR") else "/var/tmp"
   findings = session.run(project_path, scratch_place, plan) catch CleanRunFailed(failure) {
@@ -176,6 +190,7 @@ fn test_mutants(project_path: Path, plan: Plan) -> u8 {
   }
 
   io.write_stdout(report.findings(findings))
+  if verdicts.doubt(findings.verdicts) is some(doubt) { io.print_error(report.warning(doubt)) }
   if findings.verdicts.has(:missed) { some_were_missed } else { 0 }
 }
 

@@ -4,7 +4,7 @@ import ./leaks { Leak }
 import ./mutants { Job, Mutant, Source }
 import ./selection { Glob }
 import ./session { Findings }
-import ./verdicts { CleanRunFailed, Verdict }
+import ./verdicts { CleanRunFailed, Doubt, Verdict }
 
 // One line, such as "calc.py:3:10: `<` to `<=`".
 pub fn describe(mutant: Mutant, sources: [Source]) -> Text {
@@ -123,6 +123,15 @@ pub fn findings(found: Findings) -> Text {
     + list_with_verdict(found, :timeout)
     + list_with_verdict(found, :missed)
     + summary(found.verdicts)
+}
+
+pub fn warning(doubt: Doubt) -> Text {
+  match doubt {
+    :all_missed => "warning: every mutant was missed. "
+      + "The tests may be running code outside their copy, such as an installed package."
+    :most_timed_out => "warning: most mutants timed out. "
+      + "A rebuild may be slow, so try a larger --timeout-factor."
+  }
 }
 
 pub fn unmatched(glob: Glob) -> Text {

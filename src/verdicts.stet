@@ -59,6 +59,22 @@ pub fn judge(clean_runs: [Run], mutant_runs: [Run]) -> List<Verdict> {
   mutant_runs.map(run => run.verdict())
 }
 
+// A sign that the verdicts come from how the tests are run, and not from the mutants.
+pub type Doubt = all_missed | most_timed_out
+
+pub fn doubt(verdicts: [Verdict]) -> Doubt? {
+  claim (result == :all_missed) == every verdict in verdicts { verdict == :missed }
+
+  // The timeouts have to outnumber all the rest, so exactly half isn't enough.
+  claim (result == :most_timed_out)
+    == (verdicts.count(verdict => verdict is :timeout)
+      > verdicts.count(verdict => verdict is not :timeout))
+
+  if verdicts.all(verdict => verdict is :missed) { return :all_missed }
+  if verdicts.count(verdict => verdict is :timeout) > verdicts.size / 2 { return :most_timed_out }
+  none
+}
+
 pub type Factor = Int where it >= 1
 
 // Without this, a hiccup of the machine would stop tests that take milliseconds.

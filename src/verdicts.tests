@@ -11,6 +11,14 @@ test "one failed clean run rules out every verdict" {
   expect judge(runs([:exited(0), ending]), runs([:exited(1)])) fails CleanRunFailed { .. }
 }
 
+test doubt {
+  [:missed]                              => :all_missed
+  [:missed, :missed, :caught]            => none
+  [:missed, :timeout]                    => none
+  [:timeout, :caught, :timeout, :missed] => none
+  [:timeout, :caught, :timeout]          => :most_timed_out
+}
+
 test "the timeout follows the slowest clean run" {
   clean_runs = [1s, 5s, 2s].map(time => Run { ending: :exited(0), time })
   expect timeout(clean_runs, 3) == 17s
