@@ -126,6 +126,27 @@ fn globs_of(options: Options) -> List<Glob> {
 // the session's listing: standard error may be a file in the project, and a line that's printed
 // after that listing would be taken for a change that the tests made.
 fn check_globs(project_path: Path, globs: [Glob], excluded: Patterns) -> Bool {
+  // A GLOB is named only if it has no match, and none is passed over.
+  claim before io.print_error(line) {
+    last Glob.has_match(glob, _, _) returned false and line == report.unmatched(glob)
+  }
+
+  claim after Glob.has_match(glob, _, _) returned false {
+    any io.print_error(line) returned _ { line == report.unmatched(glob) }
+  }
+
+  claim if succeeds {
+    every glob in globs {
+      any Glob.has_match(tried, _, _) returned _ { tried == glob }
+    }
+  }
+
+  // It stops the work exactly if one of those came after --mutate.
+  claim if succeeds {
+    result
+      == every Glob.has_match(glob, _, _) returned has_match { has_match or glob.option != :mutate }
+  }
+
   if globs.is_empty() { return true }
   paths = project.visible_paths(io.Folder.open_to_read(project_path), excluded)
   var can_go_on = true
@@ -195,6 +216,9 @@ fn test_mutants(project_path: Path, plan: Plan) -> u8 {
 }
 
 fn run(options: Options) -> u8 {
+  // Nothing is listed or tested until all the GLOBs have passed the check.
+  claim before list_mutants(_, _) { check_globs(globs: globs_of(options)) returned true }
+  claim before test_mutants(_, _) { check_globs(globs: globs_of(options)) returned true }
   claim if succeeds and not options.list {
     (check_globs returned false and result == 2)
       or (last test_mutants(_, plan) returned exit_code
