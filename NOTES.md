@@ -1,18 +1,15 @@
 # Notes
 
-## Open questions
-- **What if only one file's new date sets off a step of the build?** The side-by-side clean runs date all the files that have mutants at once. If one of those is generated from another, that step runs too, unless their old dates were equal or the tool compares only whole seconds. Then only a mutant's run takes the step, and rule 7 can fail. Closing that would take a clean run for each file.
-- **Should a link that leaves the project be watched, or refused?** Today every run shares what it leads to. If one mutant spoils a file there and a later run puts it right, a mutant that failed in between is called caught, with no warning. Watching it would mean a copy of whatever it leads to, such as a whole Python installation.
-- **Should a run's `chattr` flags on a folder be undone?** Today they reach the next run in that workspace, against rule 6, and so does a new value of an attribute that the folder was made with. Making every folder anew for each run would close that, and would be much slower in a large project.
-
 ## Rules that must always hold
 1. My own project is never touched.
-2. A mutant counts as caught only if the unaltered project passes, and the tests failed among clean files.
-3. A run that overlapped a leak is thrown out, and repeated after the repair.
+2. A mutant counts as caught only if the unaltered project passes, and the tests failed among clean files. Clean means as rule 6 says, with its two exceptions.
+3. A run that overlapped a leak is thrown out, and repeated after the repair. A change to what a link leads to outside the project isn't a leak.
 4. Every mutant gets exactly one verdict, and the report shows each change that the tests missed.
 5. An endless loop is reported as a timeout, and leaves no processes behind.
-6. A workspace differs from the snapshot by one small change, by the paths that lead to it in place of the project, and by nothing that an earlier run left.
-7. A mutant isn't called a timeout, or caught, just because its file's new date set off a rebuild.
+6. A workspace differs from the snapshot by one small change, by the paths that lead to it in place of the project, and by nothing that an earlier run left. There are two exceptions:
+   - What a link leads to outside the project is shared and unwatched, like a database.
+   - A folder's `chattr` flags, and a new value of an attribute that it was made with, can reach the next run.
+7. A mutant isn't called a timeout, or caught, just because its file's new date set off a rebuild. The exception is a build step that only one file's new date sets off, and not the new dates of all the files that have mutants.
 8. Tests that follow my project's real path from one of its text files reach their own workspace, and never my project or another run's workspace.
 9. A GLOB that matches nothing never passes unremarked, and one that matches something is never complained of.
 10. A warning never changes the report or the exit code.
@@ -33,7 +30,7 @@
 - A workspace's folder has the project's name, at a new path for each run. That's never just as long as the project's, so a cache that goes by a file's date and size sees that a path in it has changed.
 - Copies keep their modes and modification times, except that their owner can always read them, set-id and sticky bits are dropped, and a time in the future becomes the snapshot's. Sockets, pipes and devices are left out, and hard links within the project become separate files.
 - If a run changes a folder's owner or group, or adds or removes one of its extended attributes or ACLs, that workspace is made anew. It isn't a leak.
-- A link that leaves the project still leads to the same place, which isn't watched for leaks. A link to a folder above the project is refused.
+- A link that leaves the project still leads to the same place. A link to a folder above the project is refused.
 - A path stands whole if it's between separators, which are a space, a tab, a newline and any of ``:=,;'"`()[]<>|&``. A slash or `}` may follow it. Slashes, an option such as `-I`, or the dash of `${NAME:-` may come first. In a file, it also counts right after `#!`, and before a carriage return.
 - A file with the project's path keeps its other bytes, its mode and its date. A test's change to it reaches no other run, and isn't a leak.
 - A mutant is made from my own file, and then the paths in it are pointed at the workspace. So a path that the mutant itself breaks stays as the mutant has it. `--list` and the report give my own file's lines, columns and text.
