@@ -4,7 +4,7 @@
 1. My own project is never touched.
 2. A mutant counts as caught only if the unaltered project passes, and the tests failed among clean files. Clean means as rule 6 says, with its two exceptions.
 3. A run that overlapped a leak is thrown out, and repeated after the repair. A change to what a link leads to outside the project isn't a leak.
-4. Every mutant gets exactly one verdict, and the report shows each change that the tests missed.
+4. Every mutant gets exactly one verdict, and the report shows each change that the tests missed, unless `--accept` accepts it.
 5. An endless loop is reported as a timeout, and leaves no processes behind.
 6. A workspace differs from the snapshot by one small change, by the paths that lead to it in place of the project, and by nothing that an earlier run left. There are two exceptions:
    - What a link leads to outside the project is shared and unwatched, like a database.
@@ -13,6 +13,9 @@
 8. Tests that follow my project's real path from one of its text files reach their own workspace, and never my project or another run's workspace.
 9. A GLOB that matches nothing never passes unremarked, and one that matches something is never complained of.
 10. A warning never changes the report or the exit code.
+11. A miss is accepted only by an entry that fits it, and no entry accepts two. Every other miss is shown, and gives exit code 1.
+12. Moving or re-indenting lines within a file never, by itself, brings an accepted miss back. Among identical lines, it can change which are accepted, but not how many.
+13. In a retest's report, every entry has had all its chosen mutants tested, or is named as untested.
 
 ## Other rules
 - A timeout is neither caught nor missed, and doesn't change the exit code. Running out of CPU time is a timeout, but a loop that fails first on the memory or file-size limit is caught.
@@ -41,3 +44,9 @@
 - A temporary folder inside the project is refused.
 - SIGINT, SIGTERM and SIGHUP stop the tests and remove the workspaces, and nothing is reported. After SIGKILL the tests still stop, but the linkmut-* folder stays.
 - For each leak, the report names at most ten files, and ten runs for each file.
+- In a saved report, an entry's `-` and `+` lines come right after its first, so a reason between them makes it malformed. So is a reason that begins with `missed ` or `timeout `. A malformed `timeout` entry stops `--accept` too. Only the first malformed entry is named.
+- A saved report is read after the GLOBs are checked. It may be empty, begin with a byte order mark, or have reasons that aren't UTF-8.
+- A byte order mark at the start of a `-` or `+` line, and the indentation after it, play no part in fitting. The mark stays behind when a file's first line moves.
+- For staleness, a symbolic link or a file with a NUL byte is there but isn't chosen. A folder, or a path that leads through a link, isn't a file that's there. A chosen file's entries can be stale even if it has no mutants left.
+- With `--retest`, a project that has no mutants at all has nothing to retest.
+- Control characters in a stale or untested line are replaced, as in the rest of the report.
