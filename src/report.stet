@@ -1,5 +1,6 @@
 // The words of the report. Names and code come from the project, so they're made safe to print.
 import printf
+import ./excerpts { Excerpt }
 import ./leaks { Leak }
 import ./mutants { Job, Mutant, Source }
 import ./selection { Glob }
@@ -15,28 +16,9 @@ pub fn describe(mutant: Mutant, sources: [Source]) -> Text {
   "{path}:{change.line}:{change.column}: `{original}` to `{change.replacement}`"
 }
 
-// A minified file may be one long line, so only this many bytes on each side of a change are shown.
-const max_context = 60
-
-// Shows the changed line as it was, and as the mutant has it.
-fn difference(mutant: Mutant, sources: [Source]) -> Text {
-  contents = sources[mutant.source].contents
-  change = mutant.change
-  before = contents[change.from - (change.column - 1)..change.from].trim_start()
-  after = contents[change.to..].cut('\n').0.trim_end()
-  start =
-    (if before.size > max_context { "..." } else { "" }) + printable(before.last_items(max_context))
-  end = printable(after.first_items(max_context))
-    + if after.size > max_context { "..." } else { "" }
-  "  - {start}{printable(contents[change.from..change.to])}{end}\n  + {start}{change.replacement}{end}\n"
-}
-
-fn printable(bytes: [u8]) -> Text {
-  printf.replace_control_chars(bytes.utf8_lossy().replace("\t", " "))
-}
-
 fn entry(verdict: Verdict, mutant: Mutant, sources: [Source]) -> Text {
-  "{verdict.name} {describe(mutant, sources)}\n{difference(mutant, sources)}\n"
+  shown = Excerpt.of(mutant, sources)
+  "{verdict.name} {describe(mutant, sources)}\n  - {shown.old_line}\n  + {shown.new_line}\n\n"
 }
 
 // The entries of those of the first `count` mutants that have this verdict, in order.
