@@ -7,6 +7,7 @@ import settings
 import sockets
 import tasks
 import unix { Process }
+import ./comparison { Comparison }
 import ./disk
 import ./launcher { Limits }
 import ./links
@@ -14,6 +15,7 @@ import ./mutants
 import ./project
 import ./report
 import ./runner
+import ./saved { SavedEntry }
 import ./schedule
 import ./snapshot
 import ./selection { Glob, Patterns, Selection }
@@ -68,6 +70,7 @@ data Options {
   mutate: List<Text>,  // mutate these files or folders, in place of the usual guess
   skip: List<Text>,  // don't mutate these
   exclude: List<Text>,  // don't even copy these
+  retest: cli.File?,  // test only the mutants that this saved report shows
   jobs: Jobs?,  // how many runs at once, if not one for each CPU
   timeout_factor: verdicts.Factor = 3,  // stop a run after N times the slowest clean one, plus 2s
   memory: ByteLimit = "4G",  // the most memory for each process, or "unlimited"
@@ -80,6 +83,7 @@ Options is cli.Cli {
   mutate as "--mutate GLOB"
   skip as "--skip GLOB"
   exclude as "--exclude GLOB"
+  retest as "--retest FILE"
   jobs as "-j --jobs"
   memory as "--memory SIZE"
   file_size as "--file-size SIZE"
@@ -101,11 +105,17 @@ const tests_fail_unaltered: u8 = 3
 // How long stopping the tests and removing the workspaces may take, after a signal.
 const cleanup_time = 10m
 
+fn read_saved(option: cli.File?) -> List<SavedEntry>? {
+  file = try option
+  saved.parse(file.text(), io.read(file.path()))
+}
+
 fn plan_of(options: Options) -> Plan {
   scripts = project.find_scripts(io.real_path(options.project.path()), options.command)
   Plan {
     excluded: Patterns(options.exclude),
     selection: Selection(options.mutate, options.skip, scripts),
+    retest: read_saved(options.retest),
     command: options.command,
     limits: Limits {
       memory: parse_limit(options.memory) else panic("it's a ByteLimit"),
@@ -162,9 +172,8 @@ fn check_globs(project_path: Path, globs: [Glob], excluded: Patterns) -> Bool {
 fn list_mutants(project_path: Path, plan: Plan) -> u8 {
   top = io.Folder.open_to_read(project_path)
   sources = project.read_sources(top, project.list(top, plan.excluded), plan.selection)
-  io.write_stdout(
-    mutants.find(sources).map(mutant => "{report.describe(mutant, sources)}\n").join("")
-  )
+  chosen = saved.choose_mutants(mutants.find(sources), sources, plan.retest)
+  io.write_stdout(chosen.map(mutant => "{report.describe(mutant, sources)}\n").join(""))
   0
 }
 
@@ -175,7 +184,9 @@ fn test_mutants(project_path: Path, plan: Plan) -> u8 {
   claim never uses Stdout except [io.write_stdout]
   claim io.write_stdout.calls.size <= 1
   claim before io.write_stdout(printed) {
-    last session.run returned findings and printed == report.findings(findings).bytes
+    last session.run returned findings
+      and last Comparison.of returned compared
+      and printed == report.findings(findings, compared).bytes
   }
 
   // The exit code says whether a mutant was missed, once the report is out.
@@ -189,14 +200,16 @@ fn test_mutants(project_path: Path, plan: Plan) -> u8 {
     }
   }
 
-  // The report is followed by a warning exactly if there's a doubt about its verdicts.
+  // The report is followed by a warning exactly if there's a doubt about its verdicts, and it
+  // isn't a retest.
   claim before report.warning(doubt) {
     io.write_stdout returned _
+      and plan.retest is none
       and last session.run returned findings
       and verdicts.doubt(findings.verdicts) == doubt
   }
 
-  claim if succeeds and result != 3 {
+  claim if succeeds and result != 3 and plan.retest is none {
     last session.run returned findings
       and if verdicts.doubt(findings.verdicts) is some(doubt) {
         last io.print_error(line) returned _ and line == report.warning(doubt)
@@ -210,8 +223,12 @@ fn test_mutants(project_path: Path, plan: Plan) -> u8 {
     return tests_fail_unaltered
   }
 
-  io.write_stdout(report.findings(findings))
-  if verdicts.doubt(findings.verdicts) is some(doubt) { io.print_error(report.warning(doubt)) }
+  compared = Comparison.of(findings, plan.retest)
+  io.write_stdout(report.findings(findings, compared))
+  if plan.retest is none and verdicts.doubt(findings.verdicts) is some(doubt) {
+    io.print_error(report.warning(doubt))
+  }
+
   if findings.verdicts.has(:missed) { some_were_missed } else { 0 }
 }
 
@@ -227,9 +244,9 @@ fn run(options: Options) -> u8 {
         and (options.jobs is none or options.jobs == plan.max_running))
   }
 
-  plan = plan_of(options)
   path = options.project.path()
-  if not check_globs(path, globs_of(options), plan.excluded) { return could_not_work }
+  if not check_globs(path, globs_of(options), Patterns(options.exclude)) { return could_not_work }
+  plan = plan_of(options)
   if options.list { list_mutants(path, plan) } else { test_mutants(path, plan) }
 }
 

@@ -1,8 +1,10 @@
 // The words of the report. Names and code come from the project, so they're made safe to print.
 import printf
+import ./comparison { Comparison }
 import ./excerpts { Excerpt }
 import ./leaks { Leak }
 import ./mutants { Job, Mutant, Source }
+import ./saved { SavedEntry }
 import ./selection { Glob }
 import ./session { Findings }
 import ./verdicts { CleanRunFailed, Doubt, Verdict }
@@ -92,16 +94,27 @@ fn describe_leaks(found: Findings) -> Text {
   found.leaks.map(leak => describe_leak(leak, found.sources)).join("")
 }
 
+fn name_saved(label: Str, saved_entries: [SavedEntry]) -> Text {
+  lines = saved_entries.map(named => {
+    printf.replace_control_chars("{label} {named.place}: {named.heading}") + "\n"
+  })
+
+  lines.join("") + if lines.is_empty() { "" } else { "\n" }
+}
+
 // What matters most comes last, where it's still on the screen.
-pub fn findings(found: Findings) -> Text {
-  // After the leaks come exactly the timeouts, exactly the missed mutants, and the summary.
+pub fn findings(found: Findings, compared: Comparison) -> Text {
+  // After the leaks and the saved entries come exactly the timeouts, exactly the missed mutants,
+  // and the summary.
   claim result.bytes
     == describe_leaks(found).bytes
+      + name_saved("untested", compared.untested).bytes
       + entries(found, :timeout, found.mutants.size)
       + entries(found, :missed, found.mutants.size)
       + summary(found.verdicts).bytes
 
   describe_leaks(found)
+    + name_saved("untested", compared.untested)
     + list_with_verdict(found, :timeout)
     + list_with_verdict(found, :missed)
     + summary(found.verdicts)

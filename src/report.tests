@@ -1,3 +1,4 @@
+import ./comparison { Comparison }
 import ./leaks { Leak }
 import ./mutants { Job, Source }
 import ./selection { Glob }
@@ -7,7 +8,7 @@ import ./verdicts { CleanRunFailed, Run, Verdict }
 
 fn report_of(path: Str, text: Str, verdicts: List<Verdict>) -> Text {
   sources: List<Source> = [Source { path, contents: text.bytes }]
-  findings(Findings { sources, mutants: mutants.find(sources), verdicts })
+  findings(Findings { sources, mutants: mutants.find(sources), verdicts }, Comparison {})
 }
 
 test "each missed change and each timeout is shown, and a caught one is only counted" {

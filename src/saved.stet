@@ -1,6 +1,7 @@
 // The entries of a report that the engineer has saved, and the mutants that they fit.
 import system
 import ./excerpts { Excerpt }
+import ./mutants { Mutant, Source }
 import ./verdicts { Verdict }
 
 // `place` is where the entry begins, as in "known.txt:2", and `heading` is the rest of that line
@@ -59,6 +60,30 @@ fn parse_entry(place: Str, verdict: Verdict, heading: Str, later_lines: [Str]) -
     heading,
     line: try line.parse_digits(10),
     column: try column.parse_digits(10),
-    excerpt: Excerpt { path, old_word, new_word, old_line, new_line },
+    excerpt: without_mark(Excerpt { path, old_word, new_word, old_line, new_line }),
   }
+}
+
+// A byte order mark stays behind when a file's first line moves. Until then, the report shows it
+// and the indentation after it.
+fn without_mark(take excerpt: Excerpt) -> Excerpt {
+  old_line = excerpt.old_line.strip_prefix("\u{feff}") else return excerpt
+  new_line = excerpt.new_line.strip_prefix("\u{feff}") else return excerpt
+  Excerpt { ..excerpt, old_line: old_line.trim_start(), new_line: new_line.trim_start() }
+}
+
+// An entry fits the mutant if it has this excerpt.
+pub fn excerpt_of(mutant: Mutant, sources: [Source]) -> Excerpt {
+  without_mark(Excerpt.of(mutant, sources))
+}
+
+// Returns the mutants to list or to test.
+pub fn choose_mutants(
+  take found: List<Mutant>,
+  sources: [Source],
+  retest: List<SavedEntry>?,
+) -> List<Mutant> {
+  entries = retest else return found
+  wanted = Set.of(entries.map(entry => entry.excerpt))
+  found.filter(mutant => wanted.has(excerpt_of(mutant, sources)))
 }

@@ -1,3 +1,4 @@
+import ./comparison { Comparison }
 import ./excerpts { Excerpt }
 import ./mutants { Source }
 import ./report
@@ -58,8 +59,29 @@ test "whatever is in a name or a line, its report can be read back" (
   sources: List<Source> = [Source { path, contents: concat(["\n a < b #", comment.cut('\n').0]) }]
   found = mutants.find(sources).first_items(2)
   judged: List<Verdict> = [:timeout, :missed]
-  entries = parse("k", report.findings(Findings { sources, mutants: found, verdicts: judged }))
+  findings = Findings { sources, mutants: found, verdicts: judged }
+  entries = parse("k", report.findings(findings, Comparison {}))
   expect entries.map(entry => entry.excerpt) == found.map(mutant => Excerpt.of(mutant, sources))
   expect entries.map(entry => entry.verdict) == judged
   expect entries.all(entry => entry.line == 2 and entry.column == 4)
+}
+
+// The lines of the mutants in a.c that a retest keeps.
+fn kept_lines(saved_text: [u8], code: [u8]) -> List<Int> {
+  sources: List<Source> = [Source { path: "a.c", contents: code }]
+  kept = choose_mutants(mutants.find(sources), sources, parse("k", saved_text))
+  kept.map(mutant => mutant.change.line)
+}
+
+expect kept_lines(entry_text, "i++;\nj++;\n\t i++; \r\n") == [1, 3]
+
+test "the path, both words and both lines have to fit" {
+  (part, other) =
+    each(("a.c", "./a.c"), ("`++`", "`+`"), ("`--`", "`-`"), ("- i", "- j"), ("+ i", "+ j"))
+  expect kept_lines(entry_text.replace(part, other), "i++;").is_empty()
+}
+
+test "a line still fits after it moves to or from a byte order mark" {
+  expect kept_lines(entry_text, "\u{feff}  i++;") == [1]
+  expect kept_lines(entry_text.replace(" i", " \u{feff} i"), "\u{feff}// Counts.\ni++;") == [2]
 }

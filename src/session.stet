@@ -10,6 +10,7 @@ import ./mutants { Job, Mutant, Source }
 import ./project { Entry }
 import ./redirect { ProjectPath }
 import ./runner { Runner, Setup }
+import ./saved { SavedEntry }
 import ./selection { Patterns, Selection }
 import ./snapshot { Snapshot }
 import ./verdicts { Ending, Verdict, allowance }
@@ -17,6 +18,7 @@ import ./verdicts { Ending, Verdict, allowance }
 pub data Plan {
   excluded: Patterns,
   selection: Selection,
+  retest: List<SavedEntry>?,
   command: List<Text>,
   limits: Limits,
   max_running: Int,
@@ -85,7 +87,7 @@ fn run_in(scratch_path: Path, top: io.Folder, real_top: Str, plan: Plan) -> Find
   // There are four rounds: one clean run, the rebuilds side by side, the mutants and a clean run.
   claim if succeeds { Runner.run_all.calls.size == 4 }
   claim before Runner.run_all(runner, jobs, _) {
-    last mutants.find(sources) returned found
+    last saved.choose_mutants(_, sources, _) returned found
       and sources == runner.sources
       and is_round(Runner.run_all.calls.size, jobs, found, plan.max_running)
   }
@@ -113,11 +115,12 @@ fn run_in(scratch_path: Path, top: io.Folder, real_top: Str, plan: Plan) -> Find
     }
   }
 
-  // They have all the mutants, each with the verdict of its own run.
+  // They have all the mutants, or all that a retest keeps, each with the verdict of its own run.
   claim if succeeds {
     last mutants.find(sources) returned found
       and result.sources == sources
-      and result.mutants == found
+      and last saved.choose_mutants(found, sources, plan.retest) returned chosen
+      and result.mutants == chosen
   }
 
   claim if succeeds {
@@ -136,7 +139,11 @@ fn run_in(scratch_path: Path, top: io.Folder, real_top: Str, plan: Plan) -> Find
   snapshot = Snapshot.create(top, ProjectPath(real_top), entries, scratch)
 
   sources = project.read_sources(snapshot.files(), snapshot.entries, plan.selection)
-  found = mutants.find(sources)
+  found = saved.choose_mutants(mutants.find(sources), sources, plan.retest)
+  if found.is_empty() and plan.retest is not none {
+    fail error.other("there's nothing to retest, since no entry fits a mutant of the chosen files")
+  }
+
   if found.is_empty() {
     fail error.other("there's nothing to mutate, so choose files with --mutate")
   }

@@ -59,3 +59,19 @@ wait_for() {
   done
   fail "still not true: $*"
 }
+
+# entry VERDICT PLACE OLD NEW LINE: prints an entry as the report does.
+entry() {
+  printf '%s %s: `%s` to `%s`\n  - %s\n  + %s\n\n' "$@" "$(printf '%s\n' "$5" | sed "s/$3/$4/")"
+}
+
+# Lines of code for the tests of saved reports.
+cheap='is_cheap() { [ "$1" -lt 10 ]; }'
+five='is_five() { [ "$1" -eq 5 ]; }'
+same='[ "$1" -eq 5 ]'
+same_three_times() { printf '%s() {\n  %s\n}\n' a "$same" b "$same" c "$same"; }
+
+expect_only_error() {
+  expect_text err "$1"
+  [ ! -s out ] || fail "expected no output"
+}
