@@ -70,6 +70,7 @@ data Options {
   mutate: List<Text>,  // mutate these files or folders, in place of the usual guess
   skip: List<Text>,  // don't mutate these
   exclude: List<Text>,  // don't even copy these
+  accept: cli.File?,  // accept the misses that this saved report shows
   retest: cli.File?,  // test only the mutants that this saved report shows
   jobs: Jobs?,  // how many runs at once, if not one for each CPU
   timeout_factor: verdicts.Factor = 3,  // stop a run after N times the slowest clean one, plus 2s
@@ -83,6 +84,7 @@ Options is cli.Cli {
   mutate as "--mutate GLOB"
   skip as "--skip GLOB"
   exclude as "--exclude GLOB"
+  accept as "--accept FILE"
   retest as "--retest FILE"
   jobs as "-j --jobs"
   memory as "--memory SIZE"
@@ -115,6 +117,7 @@ fn plan_of(options: Options) -> Plan {
   Plan {
     excluded: Patterns(options.exclude),
     selection: Selection(options.mutate, options.skip, scripts),
+    accept: read_saved(options.accept),
     retest: read_saved(options.retest),
     command: options.command,
     limits: Limits {
@@ -189,14 +192,18 @@ fn test_mutants(project_path: Path, plan: Plan) -> u8 {
       and printed == report.findings(findings, compared).bytes
   }
 
-  // The exit code says whether a mutant was missed, once the report is out.
+  // The exit code says whether a mutant was missed and not accepted, once the report is out.
   claim if succeeds {
     if result == 3 {
       session.run failed CleanRunFailed(_)
     } else {
       last session.run returned findings
         and io.write_stdout returned _
-        and result == if findings.verdicts.any(verdict => verdict is :missed) { 1 } else { 0 }
+        and last Comparison.of returned compared
+        and result <= 1
+        and (result == 1) == any index, verdict in findings.verdicts {
+          verdict is :missed and not compared.accepts(index)
+        }
     }
   }
 
@@ -223,13 +230,13 @@ fn test_mutants(project_path: Path, plan: Plan) -> u8 {
     return tests_fail_unaltered
   }
 
-  compared = Comparison.of(findings, plan.retest)
+  compared = Comparison.of(findings, plan.accept, plan.retest, plan.excluded)
   io.write_stdout(report.findings(findings, compared))
   if plan.retest is none and verdicts.doubt(findings.verdicts) is some(doubt) {
     io.print_error(report.warning(doubt))
   }
 
-  if findings.verdicts.has(:missed) { some_were_missed } else { 0 }
+  if compared.leaves_a_miss(findings) { some_were_missed } else { 0 }
 }
 
 fn run(options: Options) -> u8 {

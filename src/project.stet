@@ -81,3 +81,11 @@ pub fn read_sources(top: io.Folder, entries: [Entry], selection: Selection) -> L
 
   sources
 }
+
+// Returns the paths of the files and links that aren't among the sources.
+pub fn unchosen_paths(entries: [Entry], sources: [Source]) -> List<Text> {
+  chosen = Set.of(sources.map(source => source.path))
+  entries
+    .filter(entry => entry.kind is not :folder and not chosen.has(entry.path))
+    .map(entry => entry.path)
+}

@@ -23,34 +23,40 @@ fn entry(verdict: Verdict, mutant: Mutant, sources: [Source]) -> Text {
   "{verdict.name} {describe(mutant, sources)}\n  - {shown.old_line}\n  + {shown.new_line}\n\n"
 }
 
-// The entries of those of the first `count` mutants that have this verdict, in order.
-spec fn entries(found: Findings, verdict: Verdict, count: Int) -> [u8] {
+// The entries of those of the first `count` mutants that have this verdict and aren't accepted, in
+// order.
+spec fn entries(found: Findings, compared: Comparison, verdict: Verdict, count: Int) -> [u8] {
   index = count - 1
   mutant = found.mutants.get(index) else return []
-  earlier = entries(found, verdict, index)
-  if found.verdicts.get(index) == verdict {
+  earlier = entries(found, compared, verdict, index)
+  if found.verdicts.get(index) == verdict and not compared.accepts(index) {
     earlier + entry(verdict, mutant, found.sources).bytes
   } else {
     earlier
   }
 }
 
-fn list_with_verdict(found: Findings, verdict: Verdict) -> Text {
-  claim result.bytes == entries(found, verdict, found.mutants.size)
+fn list_with_verdict(found: Findings, compared: Comparison, verdict: Verdict) -> Text {
+  claim result.bytes == entries(found, compared, verdict, found.mutants.size)
 
   var text = ""
   for index, mutant in found.mutants {
-    if found.verdicts[index] == verdict { text.add(entry(verdict, mutant, found.sources)) }
+    if found.verdicts[index] == verdict and not compared.accepts(index) {
+      text.add(entry(verdict, mutant, found.sources))
+    }
   }
 
   text
 }
 
-fn summary(verdicts: [Verdict]) -> Text {
+fn summary(verdicts: [Verdict], compared: Comparison) -> Text {
+  accepted = compared.accepted?.size
   caught = verdicts.count(verdict => verdict is :caught)
-  missed = verdicts.count(verdict => verdict is :missed)
+  missed = verdicts.count(verdict => verdict is :missed) - (accepted else 0)
   timeouts = verdicts.count(verdict => verdict is :timeout)
-  "{verdicts.size.with_noun("mutant", "mutants")}: {caught} caught, {missed} missed, {timeouts} timed out\n"
+  var counts = "{caught} caught, {missed} missed, {timeouts} timed out"
+  if accepted is some(count) { counts.add(", {count} accepted") }
+  "{verdicts.size.with_noun("mutant", "mutants")}: {counts}\n"
 }
 
 // A build may rewrite thousands of files at once, and every mutant may be a suspect.
@@ -108,16 +114,18 @@ pub fn findings(found: Findings, compared: Comparison) -> Text {
   // and the summary.
   claim result.bytes
     == describe_leaks(found).bytes
+      + name_saved("stale", compared.stale).bytes
       + name_saved("untested", compared.untested).bytes
-      + entries(found, :timeout, found.mutants.size)
-      + entries(found, :missed, found.mutants.size)
-      + summary(found.verdicts).bytes
+      + entries(found, compared, :timeout, found.mutants.size)
+      + entries(found, compared, :missed, found.mutants.size)
+      + summary(found.verdicts, compared).bytes
 
   describe_leaks(found)
+    + name_saved("stale", compared.stale)
     + name_saved("untested", compared.untested)
-    + list_with_verdict(found, :timeout)
-    + list_with_verdict(found, :missed)
-    + summary(found.verdicts)
+    + list_with_verdict(found, compared, :timeout)
+    + list_with_verdict(found, compared, :missed)
+    + summary(found.verdicts, compared)
 }
 
 pub fn warning(doubt: Doubt) -> Text {

@@ -18,6 +18,7 @@ import ./verdicts { Ending, Verdict, allowance }
 pub data Plan {
   excluded: Patterns,
   selection: Selection,
+  accept: List<SavedEntry>?,
   retest: List<SavedEntry>?,
   command: List<Text>,
   limits: Limits,
@@ -25,12 +26,13 @@ pub data Plan {
   timeout_factor: verdicts.Factor,
 }
 
-// There's a verdict for each mutant.
+// There's a verdict for each mutant. `unchosen` has the paths of the files that aren't sources.
 pub data Findings {
   sources: List<Source>,
   mutants: List<Mutant>,
   verdicts: List<Verdict>,
   leaks: List<Leak> = [],
+  unchosen: List<Text> = [],
 }
 
 // Works in a private folder inside `scratch_place`, and removes that however the session ends.
@@ -182,6 +184,7 @@ fn run_in(scratch_path: Path, top: io.Folder, real_top: Str, plan: Plan) -> Find
     mutants: found,
     verdicts: verdicts.judge(clean_runs, mutant_runs),
     leaks: runner.leaks,
+    unchosen: project.unchosen_paths(listed, sources),
   }
 }
 
