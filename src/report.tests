@@ -75,3 +75,8 @@ test "a leak is shown with the suspect that did it again, or else with all of th
 
     """
 }
+
+test "a saved report can't forge a line, or control the terminal" {
+  stale = saved.parse("a\nb", "missed \u{1b}[2J.c:1:2: `++` to `--`\n  - i++\n  + i--")
+  expect name_saved("stale", stale) == "stale a\u{fffd}b:1: \u{fffd}[2J.c:1:2: `++` to `--`\n\n"
+}
