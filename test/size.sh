@@ -44,3 +44,12 @@ mkdir generated
 seq 300000 | sed 's/.*/a="s";b=c+d;/' | tr -d '\n' > generated/bundle.js
 linkmut 0 generated --list
 [ "$(wc -l < out)" = 300000 ]
+
+# A retest compares each of those with a saved report that's just as long. The lines are cut short,
+# so one entry fits all but the few mutants near the ends.
+start=$(head -c 69 generated/bundle.js | tail -c 60)
+end=$(head -c 130 generated/bundle.js | tail -c 60)
+sed 's/.*/missed &\n  - was &\n  + is &/' out > last.txt
+printf 'missed bundle.js:1:70: `+` to `-`\n  - ...%s...\n  + ...%s...\n' "$start+$end" "$start-$end" >> last.txt
+linkmut 0 generated --list --retest last.txt
+[ "$(wc -l < out)" = 299990 ]
