@@ -182,6 +182,12 @@ fn list_mutants(project_path: Path, plan: Plan) -> u8 {
 
 fn test_mutants(project_path: Path, plan: Plan) -> u8 {
   claim before session.run(_, _, followed) { identical(followed, plan) }
+  claim before Comparison.of(found, accept, retest, _) {
+    last session.run returned findings
+      and identical(found, findings)
+      and accept == plan.accept
+      and retest == plan.retest
+  }
 
   // All that's printed is the report of the session's findings, and without findings, nothing is.
   claim never uses Stdout except [io.write_stdout]

@@ -77,12 +77,27 @@ pub fn excerpt_of(mutant: Mutant, sources: [Source]) -> Excerpt {
   without_mark(Excerpt.of(mutant, sources))
 }
 
+pub spec fn fits(entry: SavedEntry, mutant: Mutant, sources: [Source]) -> Bool {
+  entry.excerpt == excerpt_of(mutant, sources)
+}
+
 // Returns the mutants to list or to test.
 pub fn choose_mutants(
   take found: List<Mutant>,
   sources: [Source],
   retest: List<SavedEntry>?,
 ) -> List<Mutant> {
+  // A retest keeps exactly those that some entry fits. Otherwise they're all kept.
+  claim if retest is none { result == old found }
+  claim if retest is some(entries) {
+    (every mutant in result {
+      (old found).has(mutant) and any entry in entries { fits(entry, mutant, sources) }
+    })
+      and every mutant in old found {
+        if any entry in entries { fits(entry, mutant, sources) } { result.has(mutant) }
+      }
+  }
+
   entries = retest else return found
   wanted = Set.of(entries.map(entry => entry.excerpt))
   found.filter(mutant => wanted.has(excerpt_of(mutant, sources)))

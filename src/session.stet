@@ -175,6 +175,7 @@ fn run_in(scratch_path: Path, top: io.Folder, real_top: Str, plan: Plan) -> Find
   count = found.size.with_noun("mutant", "mutants")
   io.print_error("testing {count}, with a timeout of {timeout.round_up(100ms)}")
   mutant_runs = runner.run_all(found.map(mutant => Job.mutant(mutant)), timeout)
+  prove are_jobs_of(found.map(mutant => Job.mutant(mutant)), found)
 
   // If a mutant broke something outside its workspace, such as a database, later ones failed for
   // that reason alone.
