@@ -1,5 +1,8 @@
 # Notes
 
+## Open question
+- May the report leave a byte order mark, and blanks such as a no-break space, off the start of a line? It shows them today, and has to stay as it was, which leaves two gaps in rule 12. A miss comes back if its line is re-indented with such blanks. So does one whose line moves to or from a byte order mark, if the mark and the indentation alone push the change past the 60 bytes that are shown before it. Neither hides a miss.
+
 ## Rules that must always hold
 1. My own project is never touched.
 2. A mutant counts as caught only if the unaltered project passes, and the tests failed among clean files. Clean means as rule 6 says, with its two exceptions.
@@ -45,8 +48,9 @@
 - SIGINT, SIGTERM and SIGHUP stop the tests and remove the workspaces, and nothing is reported. After SIGKILL the tests still stop, but the linkmut-* folder stays.
 - For each leak, the report names at most ten files, and ten runs for each file.
 - In a saved report, an entry's `-` and `+` lines come right after its first, so a reason between them makes it malformed. So is a reason that begins with `missed ` or `timeout `. A malformed `timeout` entry stops `--accept` too. Only the first malformed entry is named.
-- A saved report is read after the GLOBs are checked. It may be empty, begin with a byte order mark, or have reasons that aren't UTF-8.
+- If `--accept` or `--retest` is given twice, the last one counts.
+- A saved report is read after the GLOBs are checked. It may be a pipe, be empty, begin with a byte order mark, or have reasons that aren't UTF-8.
 - A byte order mark at the start of a `-` or `+` line, and the indentation after it, play no part in fitting. The mark stays behind when a file's first line moves.
 - For staleness, a symbolic link or a file with a NUL byte is there but isn't chosen. A folder, or a path that leads through a link, isn't a file that's there. A chosen file's entries can be stale even if it has no mutants left.
 - With `--retest`, a project that has no mutants at all has nothing to retest.
-- Control characters in a stale or untested line are replaced, as in the rest of the report.
+- Control characters in a stale or untested line are replaced, as in the rest of the report. An entry's path is compared with `--exclude` as the report printed it.
