@@ -1,7 +1,7 @@
 # Notes
 
 ## Open question
-- May the report leave a byte order mark, and blanks such as a no-break space, off the start of a line? It shows them today, and has to stay as it was, which leaves two gaps in rule 12. A miss comes back if its line is re-indented with such blanks. So does one whose line moves to or from a byte order mark, if the mark and the indentation alone push the change past the 60 bytes that are shown before it. Neither hides a miss.
+- What should happen if `--timeout` is too short for the rebuild that a mutant's new date sets off? The ticket lets the timeout be shorter than the one that linkmut works out, but rule 7 forbids calling that mutant a timeout. Rule 7 is kept: the timeout stays as given, and the session ends with exit code 3, no report, and the advice to try a larger `--timeout`. The other choice is to report those timeouts, which could hide misses behind exit code 0.
 
 ## Rules that must always hold
 1. My own project is never touched.
@@ -17,12 +17,15 @@
 9. A GLOB that matches nothing never passes unremarked, and one that matches something is never complained of.
 10. A warning never changes the report or the exit code.
 11. A miss is accepted only by an entry that fits it, and no entry accepts two. Every other miss is shown, and gives exit code 1.
-12. Moving or re-indenting lines within a file never, by itself, brings an accepted miss back. Among identical lines, it can change which are accepted, but not how many.
+12. Moving lines within a file, or re-indenting them with spaces and tabs, never, by itself, brings an accepted miss back. The exception is a deeply indented line that moves to or from a byte order mark. Among identical lines, it can change which are accepted, but not how many.
 13. In a retest's report, every entry has had all its chosen mutants tested, or is named as untested.
+14. With `--timeout`, a slow first clean run never, by itself, lengthens the timeout or ends the session.
 
 ## Other rules
 - A timeout is neither caught nor missed, and doesn't change the exit code. Running out of CPU time is a timeout, but a loop that fails first on the memory or file-size limit is caught.
-- The first and last clean runs keep the project's dates. In a mutant's run, only the altered file looks new.
+- The first clean run keeps the project's dates, and so does the last, except as the next line says. In a mutant's run, only the altered file looks new.
+- If a side-by-side clean run took longer than `--timeout`, and some mutants timed out, there's a last clean run for each of their files, in place of the usual one. Only that file looks new in it.
+- `--timeout` is for the mutants and the last clean runs. So if the unaltered tests don't fit in it, that's found only after the mutants, and gives exit code 3.
 - In the side-by-side clean runs, the new dates are a microsecond apart, in the reverse of the files' old order. So a source that's generated from another looks out of date.
 - Removing, replacing or linking to a linked file counts as a leak, since it can't be told from a change that was undone.
 - An exclusive lock on a linked file counts as a leak, except with `--jobs 1`. It throws out the round's finished runs too, and isn't traced to one of them.
@@ -48,7 +51,7 @@
 - SIGINT, SIGTERM and SIGHUP stop the tests and remove the workspaces, and nothing is reported. After SIGKILL the tests still stop, but the linkmut-* folder stays.
 - For each leak, the report names at most ten files, and ten runs for each file.
 - In a saved report, an entry's `-` and `+` lines come right after its first, so a reason between them makes it malformed. So is a reason that begins with `missed ` or `timeout `. A malformed `timeout` entry stops `--accept` too. Only the first malformed entry is named.
-- If `--accept` or `--retest` is given twice, the last one counts.
+- If `--accept`, `--retest` or `--timeout` is given twice, the last one counts.
 - A saved report is read after the GLOBs are checked. It may be a pipe, be empty, begin with a byte order mark, or have reasons that aren't UTF-8.
 - A byte order mark at the start of a `-` or `+` line, and the indentation after it, play no part in fitting. The mark stays behind when a file's first line moves.
 - For staleness, a symbolic link or a file with a NUL byte is there but isn't chosen. A folder, or a path that leads through a link, isn't a file that's there. A chosen file's entries can be stale even if it has no mutants left.
