@@ -51,7 +51,7 @@
 - SIGINT, SIGTERM and SIGHUP stop the tests and remove the workspaces, and nothing is reported. After SIGKILL the tests still stop, but the linkmut-* folder stays.
 - For each leak, the report names at most ten files, and ten runs for each file.
 - In a saved report, an entry's `-` and `+` lines come right after its first, so a reason between them makes it malformed. So is a reason that begins with `missed ` or `timeout `. A malformed `timeout` entry stops `--accept` too. Only the first malformed entry is named.
-- If `--accept`, `--retest` or `--timeout` is given twice, the last one counts.
+- If `--accept`, `--retest` or `--timeout` is given twice, the last one counts. Each `--timeout` has to be valid.
 - A saved report is read after the GLOBs are checked. It may be a pipe, be empty, begin with a byte order mark, or have reasons that aren't UTF-8.
 - A byte order mark at the start of a `-` or `+` line, and the indentation after it, play no part in fitting. The mark stays behind when a file's first line moves.
 - For staleness, a symbolic link or a file with a NUL byte is there but isn't chosen. A folder, or a path that leads through a link, isn't a file that's there. A chosen file's entries can be stale even if it has no mutants left.

@@ -64,19 +64,23 @@ claim never uses unix.FileControl.link_in except [snapshot.Snapshot.link]
 
 // Runs a project's tests on small deliberate bugs, and reports the ones that they miss.
 data Options {
-  project: cli.File,  // the project's folder, which is only read
-  command: List<Text>,  // the test command, after --
-  list: Bool,  // only list the mutants
-  mutate: List<Text>,  // mutate these files or folders, in place of the usual guess
-  skip: List<Text>,  // don't mutate these
-  exclude: List<Text>,  // don't even copy these
-  accept: cli.File?,  // accept the misses that this saved report shows
-  retest: cli.File?,  // test only the mutants that this saved report shows
-  jobs: Jobs?,  // how many runs at once, if not one for each CPU
-  timeout_factor: verdicts.Factor = 3,  // stop a run after N times the slowest clean one, plus 2s
-  memory: ByteLimit = "4G",  // the most memory for each process, or "unlimited"
+  project: cli.File,                // the project's folder, which is only read
+  command: List<Text>,              // the test command, after --
+  list: Bool,                       // only list the mutants
+  mutate: List<Text>,               // mutate these files or folders, in place of the usual guess
+  skip: List<Text>,                 // don't mutate these
+  exclude: List<Text>,              // don't even copy these
+  accept: cli.File?,                // accept the misses that this saved report shows
+  retest: cli.File?,                // test only the mutants that this saved report shows
+  jobs: Jobs?,                      // how many runs at once, if not one for each CPU
+  timeout: List<verdicts.Seconds>,  // stop a run after this many seconds, and the last one counts
+  // stop a run after N times the slowest clean one, plus 2s (3 by default)
+  timeout_factor: verdicts.Factor?,
+  memory: ByteLimit = "4G",     // the most memory for each process, or "unlimited"
   file_size: ByteLimit = "1G",  // the largest file that the tests may write, or "unlimited"
-} where list or not command.is_empty(), "give the test command after --"
+}
+  where list or not command.is_empty(), "give the test command after --",
+    timeout.is_empty() or timeout_factor is none, "give --timeout or --timeout-factor, but not both"
 
 Options is cli.Cli {
   project as "PROJECT"
@@ -87,6 +91,7 @@ Options is cli.Cli {
   accept as "--accept FILE"
   retest as "--retest FILE"
   jobs as "-j --jobs"
+  timeout as "--timeout SECONDS"
   memory as "--memory SIZE"
   file_size as "--file-size SIZE"
 }
@@ -99,6 +104,8 @@ type ByteLimit = Text
 fn parse_limit(text: Str) -> Int? {
   if text == "unlimited" { unix.unlimited } else { settings.SizeBase.binary.parse_size(text) }
 }
+
+const default_factor = 3
 
 const some_were_missed: u8 = 1
 const could_not_work: u8 = 2
@@ -125,7 +132,10 @@ fn plan_of(options: Options) -> Plan {
       file_size: parse_limit(options.file_size) else panic("it's a ByteLimit"),
     },
     max_running: options.jobs else Process.cpu_count(),
-    timeout_factor: options.timeout_factor,
+    timeout: match options.timeout.last() {
+      some(seconds) => :given(seconds)
+      none => :factor(options.timeout_factor else default_factor)
+    },
   }
 }
 
@@ -215,8 +225,9 @@ fn test_mutants(project_path: Path, plan: Plan) -> u8 {
 
   // The report is followed by a warning exactly if there's a doubt about its verdicts, and it
   // isn't a retest.
-  claim before report.warning(doubt) {
+  claim before report.warning(doubt, rule) {
     io.write_stdout returned _
+      and rule == plan.timeout
       and plan.retest is none
       and last session.run returned findings
       and verdicts.doubt(findings.verdicts) == doubt
@@ -225,7 +236,7 @@ fn test_mutants(project_path: Path, plan: Plan) -> u8 {
   claim if succeeds and result != 3 and plan.retest is none {
     last session.run returned findings
       and if verdicts.doubt(findings.verdicts) is some(doubt) {
-        last io.print_error(line) returned _ and line == report.warning(doubt)
+        last io.print_error(line) returned _ and line == report.warning(doubt, plan.timeout)
       }
   }
 
@@ -239,7 +250,7 @@ fn test_mutants(project_path: Path, plan: Plan) -> u8 {
   compared = Comparison.of(findings, plan.accept, plan.retest, plan.excluded)
   io.write_stdout(report.findings(findings, compared))
   if plan.retest is none and verdicts.doubt(findings.verdicts) is some(doubt) {
-    io.print_error(report.warning(doubt))
+    io.print_error(report.warning(doubt, plan.timeout))
   }
 
   if compared.leaves_a_miss(findings) { some_were_missed } else { 0 }
@@ -253,7 +264,11 @@ fn run(options: Options) -> u8 {
     (check_globs returned false and result == 2)
       or (last test_mutants(_, plan) returned exit_code
         and result == exit_code
-        and plan.timeout_factor == options.timeout_factor
+        and (match plan.timeout {
+          :given(seconds) => options.timeout.last() == seconds
+          :factor(factor) =>
+            options.timeout.is_empty() and factor == (options.timeout_factor else 3)
+        })
         and (options.jobs is none or options.jobs == plan.max_running))
   }
 

@@ -179,6 +179,66 @@ test "a whole session, with progress on the way" with scenarios {
   )
 }
 
+test "a timeout from 1 to 86400 doesn't change the list" with scenarios {
+  with_project(() => {
+    expect run_command("shop --list --timeout {each(1, 86400)}") == run_command("shop --list")
+  })
+}
+
+test "any other timeout is refused, and so is one with a factor" with scenarios {
+  options = each(
+    "--timeout {each("0", "86401", "-1", "1.5", "5s", "1e3", "soon", "''", "9".repeat(20))}",
+    "--timeout",
+    "--timeout 0 --timeout 5",
+    "--timeout 5 --timeout-factor 3",
+    "--timeout-factor 1 --timeout 5",
+  )
+
+  with_project(() => {
+    ended = run_command("shop {options} {each("--list", "-- check")}")
+    expect ended.exit_code == 2 and ended.stdout == ""
+    expect ended.stderr.lines()[0].replace("--timeout-factor", "").contains("--timeout")
+  })
+}
+
+// The first run fills a cache outside the project. A mutant's takes as long as its line says.
+fn cached_tests(_name: Str) -> u8 {
+  wait_as_planned() catch e { panic("no workspace: {e}") }
+  0
+}
+
+fn wait_as_planned() {
+  if not io.exists("/here/cache") {
+    _ = tasks.sleep(48h)
+    io.save("/here/cache", "")
+  }
+
+  code = io.read_text("code.py")
+  if code.lines().first_where(line => line.starts_with("False")) is some(line) {
+    _ = tasks.sleep((line.trim_prefix("False # ").to_int() else panic("it has a time")) * 1ms)
+  }
+}
+
+test "a given timeout is kept to, however slow the first clean run is" with scenarios {
+  seconds = each(1, 5, 86400)
+  code = "True # {seconds * 1000 - 100}\nTrue # {seconds * 1000 + 100}\n"
+  files: List<(Str, [u8])> = [("p/code.py", code)]
+  scenarios.run(
+    main,
+    autostart: false,
+    settings: ["TMPDIR=/tmp"],
+    files: files,
+    other_programs: cached_tests,
+    () => {
+      session = scenarios.start_command("p -j 1 --timeout 3 --timeout {seconds} -- check")
+      expect session.wait_for_exit(100h) == 1
+      expect session.stderr().lines()[0] == "testing 2 mutants, with a timeout of {seconds}s"
+      expect session.stdout().contains("missed code.py:1:1:")
+      expect session.stdout().contains("timeout code.py:2:1:")
+    },
+  )
+}
+
 // What the tests do on one mutant. Any run that sees a damaged file fails, whatever its plan.
 table Outcome | verdict: Str {
   passes      | "missed"
@@ -277,11 +337,12 @@ fn plan_without_mischief(outcomes: [Outcome]) -> Text {
 
 test "there's a warning exactly if all were missed or most timed out, and it changes nothing" (
   outcomes: Outcomes,
+  is_timeout_given: Bool,
 ) with scenarios {
   plan = plan_without_mischief(outcomes)
   code = "True\n".repeat(outcomes.size)
   with_planned_tests(code, plan, () => {
-    ended = run_command("p -j 3 -- check")
+    ended = run_command("p -j 3 {if is_timeout_given { "--timeout 1" } else { "" }} -- check")
     caught = outcomes.count(outcome => outcome is :fails_test)
     missed = outcomes.count(outcome => outcome is :passes)
     timeouts = outcomes.count(outcome => outcome is :hangs)
@@ -295,6 +356,12 @@ test "there's a warning exactly if all were missed or most timed out, and it cha
         ""
       }
 
+    if timeouts > caught + missed {
+      advice = if is_timeout_given { "--timeout" } else { "--timeout-factor" }
+      expect warnings[0].ends_with(" try a larger {advice}.")
+    }
+
+    if is_timeout_given { expect not ended.stderr.contains("factor") }
     expect ended.exit_code == if missed > 0 { 1 } else { 0 }
     expect ended.stdout.ends_with(": {caught} caught, {missed} missed, {timeouts} timed out\n")
     expect not ended.stdout.contains("warning")

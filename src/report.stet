@@ -7,7 +7,7 @@ import ./mutants { Job, Mutant, Source }
 import ./saved { SavedEntry }
 import ./selection { Glob }
 import ./session { Findings }
-import ./verdicts { CleanRunFailed, Doubt, Verdict }
+import ./verdicts { CleanRunFailed, Doubt, TimeoutRule, Verdict }
 
 // One line, such as "calc.py:3:10: `<` to `<=`".
 pub fn describe(mutant: Mutant, sources: [Source]) -> Text {
@@ -128,12 +128,13 @@ pub fn findings(found: Findings, compared: Comparison) -> Text {
     + summary(found.verdicts, compared)
 }
 
-pub fn warning(doubt: Doubt) -> Text {
+pub fn warning(doubt: Doubt, rule: TimeoutRule) -> Text {
+  option = if rule is :given(_) { "--timeout" } else { "--timeout-factor" }
   match doubt {
     :all_missed => "warning: every mutant was missed. "
       + "The tests may be running code outside their copy, such as an installed package."
-    :most_timed_out => "warning: most mutants timed out. "
-      + "A rebuild may be slow, so try a larger --timeout-factor."
+    :most_timed_out =>
+      "warning: most mutants timed out. " + "A rebuild may be slow, so try a larger {option}."
   }
 }
 

@@ -13,7 +13,7 @@ import ./runner { Runner, Setup }
 import ./saved { SavedEntry }
 import ./selection { Patterns, Selection }
 import ./snapshot { Snapshot }
-import ./verdicts { Ending, Verdict, allowance }
+import ./verdicts { Ending, TimeoutRule, Verdict, allowance }
 
 pub data Plan {
   excluded: Patterns,
@@ -23,7 +23,7 @@ pub data Plan {
   command: List<Text>,
   limits: Limits,
   max_running: Int,
-  timeout_factor: verdicts.Factor,
+  timeout: TimeoutRule,
 }
 
 // There's a verdict for each mutant. `unchosen` has the paths of the files that aren't sources.
@@ -94,18 +94,23 @@ fn run_in(scratch_path: Path, top: io.Folder, real_top: Str, plan: Plan) -> Find
       and is_round(Runner.run_all.calls.size, jobs, found, plan.max_running)
   }
 
-  // The last two have a timeout. It allows for each run of the first two, and for no more than the
-  // slowest of those.
+  // Only the last two have a timeout. One that's given is used as it is, however slow the first two
+  // were.
   claim before Runner.run_all(_, _, limit) { (limit is none) == (Runner.run_all.calls.size < 2) }
   claim before Runner.run_all(_, _, limit) {
-    if limit is some(time) {
+    if limit is some(time) and plan.timeout is :given(seconds) {
+      time.micros() == seconds * 1_000_000
+    }
+  }
+
+  // Any other allows for each run of the first two, and for no more than the slowest of those.
+  claim before Runner.run_all(_, _, limit) {
+    if limit is some(time) and plan.timeout is :factor(factor) {
       (every Runner.run_all(_, _, earlier) returned runs {
-        earlier is not none
-          or every run in runs { time.micros() >= allowance(run, plan.timeout_factor) }
+        earlier is not none or every run in runs { time.micros() >= allowance(run, factor) }
       })
         and any Runner.run_all(_, _, earlier) returned runs {
-          earlier is none
-            and any run in runs { time.micros() == allowance(run, plan.timeout_factor) }
+          earlier is none and any run in runs { time.micros() == allowance(run, factor) }
         }
     }
   }
@@ -171,7 +176,7 @@ fn run_in(scratch_path: Path, top: io.Folder, real_top: Str, plan: Plan) -> Find
   clean_runs += runner.run_all(side_by_side, timeout: none)
   verdicts.check_clean(clean_runs)
 
-  timeout = verdicts.timeout(clean_runs, plan.timeout_factor)
+  timeout = verdicts.timeout(clean_runs, plan.timeout)
   count = found.size.with_noun("mutant", "mutants")
   io.print_error("testing {count}, with a timeout of {timeout.round_up(100ms)}")
   mutant_runs = runner.run_all(found.map(mutant => Job.mutant(mutant)), timeout)

@@ -76,6 +76,10 @@ pub fn doubt(verdicts: [Verdict]) -> Doubt? {
 }
 
 pub type Factor = Int where it >= 1
+pub type Seconds = Int where 1 <= it <= 86_400
+
+// The timeout is either worked out from the clean runs, or given by the engineer.
+pub type TimeoutRule = factor(Factor) | given(Seconds)
 
 // Without this, a hiccup of the machine would stop tests that take milliseconds.
 const timeout_margin = 2s
@@ -85,7 +89,14 @@ pub spec fn allowance(run: Run, factor: Int) -> Int {
   min(max(run.time.micros(), 0) * factor + 2_000_000, 1 << 60)
 }
 
-pub fn timeout(clean_runs: [Run], factor: Factor) -> Duration {
+pub fn timeout(clean_runs: [Run], rule: TimeoutRule) -> Duration {
+  match rule {
+    :factor(factor) => scaled_timeout(clean_runs, factor)
+    :given(seconds) => Duration.from_seconds(seconds)
+  }
+}
+
+fn scaled_timeout(clean_runs: [Run], factor: Factor) -> Duration {
   // A mutant that's less than 2 s slower than a clean run is never stopped.
   claim every run in clean_runs {
     if run.time <= 8760h { result >= run.time + 2s }

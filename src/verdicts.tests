@@ -21,6 +21,6 @@ test doubt {
 
 test "the timeout follows the slowest clean run" {
   clean_runs = [1s, 5s, 2s].map(time => Run { ending: :exited(0), time })
-  expect timeout(clean_runs, 3) == 17s
-  expect timeout(clean_runs, Int.max_value()) > 8760h
+  expect timeout(clean_runs, :factor(3)) == 17s
+  expect timeout(clean_runs, :factor(Int.max_value())) > 8760h
 }
