@@ -243,7 +243,7 @@ fn test_mutants(project_path: Path, plan: Plan) -> u8 {
   // /tmp is often in memory, which is no place for copies of a large project.
   scratch_place = settings.path("TMPDIR") else "/var/tmp"
   findings = session.run(project_path, scratch_place, plan) catch CleanRunFailed(failure) {
-    io.print_error("linkmut: {report.clean_run_failure(failure)}")
+    io.print_error("linkmut: {report.clean_run_failure(failure, plan.timeout)}")
     return tests_fail_unaltered
   }
 

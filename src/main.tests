@@ -552,7 +552,13 @@ fn make_check(_name: Str) -> u8 {
 test "however long a rebuild takes, and even if it fails, it decides no verdict" (
   modules: Modules,
   jobs: FewJobs,
+  allowed_minutes: Minutes?,
 ) with scenarios {
+  timeout = match allowed_minutes {
+    some(minutes) => "--timeout {minutes * 60 + 30}"
+    none => "--timeout-factor 1"
+  }
+
   scenarios.run(
     main,
     autostart: false,
@@ -565,9 +571,17 @@ test "however long a rebuild takes, and even if it fails, it decides no verdict"
 
       scenarios.write_file("p/plan", json.encode(modules))
       scenarios.write_file("p/stamp", "")
-      ended = run_command("p -j {jobs} --timeout-factor 1 -- make")
+      ended = run_command("p -j {jobs} {timeout} -- make")
       if modules.any(module => module.outcome is not none and not module.can_build) {
         expect ended.exit_code == 3 and ended.stdout == "" and ended.stderr.contains("rebuild")
+        return
+      }
+
+      // A given timeout has to allow for each file's rebuild, but not for all of them together.
+      if allowed_minutes is some(minutes)
+          and modules.any(module => module.outcome is not none and module.build_minutes > minutes) {
+        expect ended.exit_code == 3 and ended.stdout == ""
+        expect ended.stderr.contains("try a larger --timeout")
         return
       }
 

@@ -144,7 +144,7 @@ pub fn unmatched(glob: Glob) -> Text {
   "{label}: --{glob.option.name} {text} matches nothing. A GLOB starts at the project's top."
 }
 
-pub fn clean_run_failure(failure: CleanRunFailed) -> Text {
+pub fn clean_run_failure(failure: CleanRunFailed, rule: TimeoutRule) -> Text {
   how = match failure.run.ending {
     :exited(code) => "exit code {code}"
     :killed(signal) => "signal {signal}"
@@ -153,6 +153,10 @@ pub fn clean_run_failure(failure: CleanRunFailed) -> Text {
   }
 
   var text = "the tests fail on the unaltered project ({how}), so no mutant can be judged"
+  if failure.run.ending is :timed_out and rule is :given(_) {
+    text.add("\nThe timeout has to allow for them and for any rebuild, so try a larger --timeout.")
+  }
+
   if failure.passes > 0 {
     text.add(
       "\nThey passed at first, so they may be flaky, or share a port or a file outside the project."

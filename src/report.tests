@@ -4,7 +4,7 @@ import ./mutants { Job, Source }
 import ./selection { Glob }
 import ./session { Findings }
 import ./stamps { Damage }
-import ./verdicts { CleanRunFailed, Run, Verdict }
+import ./verdicts { CleanRunFailed, Run, TimeoutRule, Verdict }
 
 fn report_of(path: Str, text: Str, verdicts: List<Verdict>) -> Text {
   sources: List<Source> = [Source { path, contents: text.bytes }]
@@ -44,7 +44,7 @@ test "a GLOB that matches nothing gets one line, whatever is in it" {
 
 test "a failed clean run is shown with its output" {
   run = Run { ending: :exited(2), output: "one\ntwo\n" }
-  expect clean_run_failure(CleanRunFailed { run, passes: 0 }) == """
+  expect clean_run_failure(CleanRunFailed { run, passes: 0 }, :factor(3)) == """
     the tests fail on the unaltered project (exit code 2), so no mutant can be judged
       | one
       | two
@@ -54,7 +54,15 @@ test "a failed clean run is shown with its output" {
 test "a rebuild is suspected only if the run had new dates" {
   was_redated = each(false, true)
   run = Run { ending: :exited(2), was_redated }
-  expect clean_run_failure(CleanRunFailed { run, passes: 1 }).contains("rebuild") == was_redated
+  text = clean_run_failure(CleanRunFailed { run, passes: 1 }, each(:factor(3), :given(5)))
+  expect text.contains("rebuild") == was_redated
+}
+
+test "a larger --timeout is advised only if one was given, and a clean run ran out of it" {
+  run = Run { ending: each(:timed_out, :exited(2)) }
+  rule: TimeoutRule = each(:factor(3), :given(5))
+  expect clean_run_failure(CleanRunFailed { run, passes: 2 }, rule).contains("--timeout")
+    == (run.ending is :timed_out and rule is :given(_))
 }
 
 test "a leak is shown with the suspect that did it again, or else with all of them" {

@@ -13,7 +13,7 @@ import ./runner { Runner, Setup }
 import ./saved { SavedEntry }
 import ./selection { Patterns, Selection }
 import ./snapshot { Snapshot }
-import ./verdicts { Ending, TimeoutRule, Verdict, allowance }
+import ./verdicts { Ending, Run, TimeoutRule, Verdict, allowance }
 
 pub data Plan {
   excluded: Patterns,
@@ -61,11 +61,13 @@ pub fn run(project_path: Path, scratch_place: Path, plan: Plan) -> Findings {
 }
 
 // The jobs of each round, by the number of rounds before it.
-spec fn is_round(number: Int, jobs: [Job], found: [Mutant], max_running: Int) -> Bool {
+spec fn is_round(number: Int, jobs: [Job], found: [Mutant], plan: Plan) -> Bool {
   match number {
-    0 | 3 => jobs is [:unaltered]
-    1 => jobs.size == min(max_running, found.size) and every job in jobs { rebuilds(job, found) }
+    0 => jobs is [:unaltered]
+    1 => jobs.size == min(plan.max_running, found.size)
+      and every job in jobs { rebuilds(job, found) }
     2 => are_jobs_of(jobs, found)
+    3 => jobs is [:unaltered] or (plan.timeout is :given(_) and are_single_rebuilds(jobs))
     else => false
   }
 }
@@ -74,6 +76,10 @@ spec fn rebuilds(job: Job, found: [Mutant]) -> Bool {
   job is :redated(indexes) and every index: Size {
     indexes.has(index) == found.any(mutant => mutant.source == index)
   }
+}
+
+spec fn are_single_rebuilds(jobs: [Job]) -> Bool {
+  jobs.size > 0 and every job in jobs { job is :redated([_]) }
 }
 
 spec fn are_jobs_of(jobs: [Job], found: [Mutant]) -> Bool {
@@ -86,12 +92,12 @@ spec fn is_verdict(verdict: Verdict, ending: Ending) -> Bool {
 }
 
 fn run_in(scratch_path: Path, top: io.Folder, real_top: Str, plan: Plan) -> Findings {
-  // There are four rounds: one clean run, the rebuilds side by side, the mutants and a clean run.
+  // There are four rounds: one clean run, the rebuilds side by side, the mutants and a clean round.
   claim if succeeds { Runner.run_all.calls.size == 4 }
   claim before Runner.run_all(runner, jobs, _) {
     last saved.choose_mutants(_, sources, _) returned found
       and sources == runner.sources
-      and is_round(Runner.run_all.calls.size, jobs, found, plan.max_running)
+      and is_round(Runner.run_all.calls.size, jobs, found, plan)
   }
 
   // Only the last two have a timeout. One that's given is used as it is, however slow the first two
@@ -173,7 +179,8 @@ fn run_in(scratch_path: Path, top: io.Folder, real_top: Str, plan: Plan) -> Find
   // see how slow they are under that load. They also rebuild as the mutants will, so that a slow or
   // broken build isn't taken for a mutant's doing.
   side_by_side = List<Job>.filled(min(plan.max_running, found.size), mutants.rebuild_job(found))
-  clean_runs += runner.run_all(side_by_side, timeout: none)
+  rebuild_runs = runner.run_all(side_by_side, timeout: none)
+  clean_runs += rebuild_runs
   verdicts.check_clean(clean_runs)
 
   timeout = verdicts.timeout(clean_runs, plan.timeout)
@@ -184,7 +191,7 @@ fn run_in(scratch_path: Path, top: io.Folder, real_top: Str, plan: Plan) -> Find
 
   // If a mutant broke something outside its workspace, such as a database, later ones failed for
   // that reason alone.
-  clean_runs += runner.run_all([:unaltered], timeout)
+  clean_runs += runner.run_all(last_jobs(found, mutant_runs, rebuild_runs, timeout), timeout)
   Findings {
     sources,
     mutants: found,
@@ -192,6 +199,25 @@ fn run_in(scratch_path: Path, top: io.Folder, real_top: Str, plan: Plan) -> Find
     leaks: runner.leaks,
     unchosen: project.unchosen_paths(listed, sources),
   }
+}
+
+// A given timeout may be too short for a rebuild, which isn't a mutant's doing. But the clean
+// rebuilds had all the files to build, and a mutant has just one. So if they didn't fit in the
+// timeout, each file whose mutant timed out has to show that it does alone.
+fn last_jobs(
+  found: [Mutant],
+  mutant_runs: [Run],
+  rebuild_runs: [Run],
+  timeout: Duration,
+) -> List<Job> {
+  if rebuild_runs.all(run => run.time <= timeout) { return [:unaltered] }
+
+  var suspects = List<Size>()
+  for index, mutant in found {
+    if mutant_runs[index].verdict() is :timeout { suspects.push_unique(mutant.source) }
+  }
+
+  if suspects.is_empty() { [:unaltered] } else { suspects.map(source => Job.redated([source])) }
 }
 
 // The tests may know the project's path from a binary file, or from one outside it. But the

@@ -14,7 +14,7 @@ const out_of_cpu_in_shell = 128 + out_of_cpu
 
 pub fn Run.has_passed(self) -> Bool { @ending is :exited(0) }
 
-fn Run.verdict(self) -> Verdict {
+pub fn Run.verdict(self) -> Verdict {
   match @ending {
     :exited(0) => :missed
     :timed_out => :timeout

@@ -51,3 +51,19 @@ END
 linkmut 1 shop --timeout 86400 -- sh -c '. ./rules.sh; is_cheap 5'
 expect_report known.txt '2 mutants: 1 caught, 1 missed, 0 timed out'
 expect_text err 'with a timeout of 86400s'
+
+# Tests that never fit in it get no verdicts.
+linkmut 3 shop --timeout 1 -- sh -c 'sleep 2'
+expect_only_error 'try a larger --timeout'
+
+# Nor do those whose rebuild doesn't, or the miss would be hidden among the timeouts.
+touch shop/stamp
+linkmut 3 shop --timeout 1 -- sh -c 'if [ rules.sh -nt stamp ]; then sleep 2; fi; . ./rules.sh; is_cheap 5'
+expect_only_error 'try a larger --timeout'
+
+# Only the clean rebuilds have two new files, so their time says nothing about this endless loop.
+echo "$five" > shop/five.sh
+touch shop/stamp
+linkmut 0 shop --timeout 1 -- sh -c 'if [ rules.sh -nt stamp ] && [ five.sh -nt stamp ]; then sleep 2; fi
+  . ./rules.sh; . ./five.sh; while is_cheap 10; do :; done; is_cheap 5 && is_five 5'
+expect_report last.txt '3 mutants: 2 caught, 0 missed, 1 timed out'
