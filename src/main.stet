@@ -19,7 +19,7 @@ import ./saved { SavedEntry }
 import ./schedule
 import ./snapshot
 import ./selection { Glob, Patterns, Selection }
-import ./session { Plan }
+import ./session { Jobs, Plan }
 import ./verdicts { CleanRunFailed }
 
 // The project is never changed by this program, even if it's in the temporary folder. Only a folder
@@ -95,8 +95,6 @@ Options is cli.Cli {
   memory as "--memory SIZE"
   file_size as "--file-size SIZE"
 }
-
-type Jobs = Int where it >= 1
 
 type ByteLimit = Text
   where parse_limit(it) is not none, "has to be a size such as 512M, or unlimited"

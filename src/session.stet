@@ -15,6 +15,8 @@ import ./selection { Patterns, Selection }
 import ./snapshot { Snapshot }
 import ./verdicts { Ending, Run, TimeoutRule, Verdict, allowance }
 
+pub type Jobs = Int where it >= 1
+
 pub data Plan {
   excluded: Patterns,
   selection: Selection,
@@ -22,7 +24,7 @@ pub data Plan {
   retest: List<SavedEntry>?,
   command: List<Text>,
   limits: Limits,
-  max_running: Int,
+  max_running: Jobs,
   timeout: TimeoutRule,
 }
 
@@ -91,6 +93,15 @@ spec fn is_verdict(verdict: Verdict, ending: Ending) -> Bool {
     and (verdict == :timeout) == (ending is :timed_out | :killed(24) | :exited(152))
 }
 
+spec fn was_rebuilt_within(time: Duration, source: Size) -> Bool {
+  any Runner.run_all(_, jobs, limit) returned runs {
+    (any job in jobs { job is :redated(sources) and sources.has(source) })
+      and (every run in runs {
+        run.ending == :exited(0) and (limit == time or run.time <= time)
+      })
+  }
+}
+
 fn run_in(scratch_path: Path, top: io.Folder, real_top: Str, plan: Plan) -> Findings {
   // There are four rounds: one clean run, the rebuilds side by side, the mutants and a clean round.
   claim if succeeds { Runner.run_all.calls.size == 4 }
@@ -145,6 +156,17 @@ fn run_in(scratch_path: Path, top: io.Folder, real_top: Str, plan: Plan) -> Find
     }
   }
 
+  // A mutant is called a timeout only if its file was rebuilt in that time with no mutant, either
+  // along with the others or alone.
+  claim if succeeds {
+    every index, verdict in result.verdicts {
+      verdict is not :timeout
+        or (every Runner.run_all(_, _, limit) returned _ {
+          if limit is some(time) { was_rebuilt_within(time, result.mutants[index].source) }
+        })
+    }
+  }
+
   listed = project.list(top, plan.excluded)
   var entries = copy listed
   links.retarget(edit entries, real_top)
@@ -191,11 +213,29 @@ fn run_in(scratch_path: Path, top: io.Folder, real_top: Str, plan: Plan) -> Find
 
   // If a mutant broke something outside its workspace, such as a database, later ones failed for
   // that reason alone.
-  clean_runs += runner.run_all(last_jobs(found, mutant_runs, rebuild_runs, timeout), timeout)
+  prove plan.timeout is :given(_) or every run in rebuild_runs { run.time <= timeout }
+  prove Runner.run_all.calls.size == 3
+  last_round = last_jobs(found, mutant_runs, rebuild_runs, timeout)
+  prove Runner.run_all.calls.size == 3
+  prove is_round(3, last_round, found, plan)
+  last_runs = runner.run_all(last_round, timeout)
+  clean_runs += last_runs
+  judged = verdicts.judge(clean_runs, mutant_runs)
+  prove every run in rebuild_runs { run.ending == :exited(0) }
+  prove every run in last_runs { run.ending == :exited(0) }
+  prove rebuilds(side_by_side[0], found)
+  prove if every run in rebuild_runs { run.time <= timeout } {
+    every mutant in found { was_rebuilt_within(timeout, mutant.source) }
+  }
+
+  prove every index, mutant in found {
+    if mutant_runs[index].verdict() is :timeout { was_rebuilt_within(timeout, mutant.source) }
+  }
+
   Findings {
     sources,
     mutants: found,
-    verdicts: verdicts.judge(clean_runs, mutant_runs),
+    verdicts: judged,
     leaks: runner.leaks,
     unchosen: project.unchosen_paths(listed, sources),
   }
@@ -210,6 +250,17 @@ fn last_jobs(
   rebuild_runs: [Run],
   timeout: Duration,
 ) -> List<Job> {
+  claim result is [:unaltered] or are_single_rebuilds(result)
+  claim if every run in rebuild_runs { run.time <= timeout } {
+    result is [:unaltered]
+  } else {
+    every index, mutant in found {
+      if mutant_runs[index].verdict() is :timeout {
+        any job in result { job is :redated([source]) and source == mutant.source }
+      }
+    }
+  }
+
   if rebuild_runs.all(run => run.time <= timeout) { return [:unaltered] }
 
   var suspects = List<Size>()
