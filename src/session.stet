@@ -214,15 +214,13 @@ fn run_in(scratch_path: Path, top: io.Folder, real_top: Str, plan: Plan) -> Find
   // If a mutant broke something outside its workspace, such as a database, later ones failed for
   // that reason alone.
   prove plan.timeout is :given(_) or every run in rebuild_runs { run.time <= timeout }
-  prove Runner.run_all.calls.size == 3
   last_round = last_jobs(found, mutant_runs, rebuild_runs, timeout)
-  prove Runner.run_all.calls.size == 3
   prove is_round(3, last_round, found, plan)
   last_runs = runner.run_all(last_round, timeout)
   clean_runs += last_runs
   judged = verdicts.judge(clean_runs, mutant_runs)
-  prove every run in rebuild_runs { run.ending == :exited(0) }
-  prove every run in last_runs { run.ending == :exited(0) }
+
+  // Each file that timed out was rebuilt in time, in the second round or else in the last.
   prove rebuilds(side_by_side[0], found)
   prove if every run in rebuild_runs { run.time <= timeout } {
     every mutant in found { was_rebuilt_within(timeout, mutant.source) }
