@@ -25,7 +25,7 @@
 - A timeout is neither caught nor missed, and doesn't change the exit code. Running out of CPU time is a timeout, but a loop that fails first on the memory or file-size limit is caught.
 - The first clean run keeps the project's dates, and so does the last, except as the next line says. In a mutant's run, only the altered file looks new.
 - If a side-by-side clean run took longer than `--timeout`, and some mutants timed out, there's a last clean run for each of their files, in place of the usual one. Only that file looks new in it.
-- `--timeout` is for the mutants and the last clean runs. So if the unaltered tests don't fit in it, that's found only after the mutants, and gives exit code 3.
+- If the unaltered tests don't fit in `--timeout`, that's found only after the mutants, and the error advises a larger one.
 - In the side-by-side clean runs, the new dates are a microsecond apart, in the reverse of the files' old order. So a source that's generated from another looks out of date.
 - Removing, replacing or linking to a linked file counts as a leak, since it can't be told from a change that was undone.
 - An exclusive lock on a linked file counts as a leak, except with `--jobs 1`. It throws out the round's finished runs too, and isn't traced to one of them.
