@@ -60,3 +60,89 @@ README.md or NOTES.md allows each of these, and I saw each do harm.
 - 50,000 files with 20 mutants and `-j 8`, which took 32 s and gave the same counts with and without `--timeout 1`.
 
 I ran everything as root, so I didn't try denied permissions.
+
+## 2027-01-06, second review, at 2d20276
+I looked where the first review didn't, and found five more bugs. They're numbered on from its three, and `CHEAP` is as above. The machine had four cores.
+
+### Bugs, worst first
+**4. A mutant is called caught because another run is executing a linked program that it has to rewrite.**
+
+Input: shop/a.sh is `is_free() { [ "$1" -eq 0 ]; }`. shop/few has already been built from shop/few.c, which is:
+
+    #include <unistd.h>
+    int main(int n, char **a) { sleep(1); return n < 3; }
+
+The build installs the program only if it has changed:
+
+    linkmut shop -- sh -c 'cc few.c -o new && { cmp -s new few || cp new few; } &&
+      ./few a b c && . ./a.sh && is_free 0'
+
+- Right: a leak of `few`, "2 caught, 2 missed" and exit code 1, as it says with `-j 1`. Two of the mutants pass these tests, and rule 4 says that the report shows them.
+- It did: "4 mutants: 4 caught, 0 missed, 0 timed out", with exit code 0, no leak and no warning, in five tries of seven with two or four jobs. Their `cp` failed with "Text file busy". The tests take no lock, and share nothing outside the project, so no limit in README.md covers it.
+
+**5. Tests that only read the project's files with `tar` get false catches when they run side by side.**
+
+Input: shop/rules.sh is `CHEAP`. Then:
+
+    for i in $(seq 40); do
+      { echo "is_$i() { [ \"\$1\" -eq $i ]; }"; seq -f '# %g' 2000; } > shop/f$i.sh
+    done
+    linkmut shop -- sh -c 'tar czf "$TMPDIR/dist.tgz" *.sh && . ./rules.sh && is_cheap 5'
+
+- Right: "1 caught, 41 missed", as it says with `-j 1`. No test runs the code in those forty files, or changes any of them.
+- It did: 3, 2, 2, 5, 5, 1 and 3 caught, in seven tries, with no leak and no warning. The false catches failed with lines such as "tar: f25.sh: file changed as we read it". So misses are hidden at random, against rules 2 and 4.
+
+**6. A path after `-isystem`, `@` or `{`, in an argument or a variable, still leads to the real project.**
+
+Input: shop/rules.h is `int cheap(int p) { return p < 10; }`, shop/five.h is `int five(int p) { return p == 5; }`, and shop/test.c is:
+
+    #include <rules.h>
+    #include "five.h"
+    int main(void) { return !cheap(5) || cheap(10) || !five(5); }
+
+In shop, run:
+
+    CFLAGS=-isystem$PWD linkmut . -- sh -c 'cc $CFLAGS test.c && ./a.out'
+
+- Right: "3 caught" and exit code 0, as it says with `-I$PWD` or `"-isystem $PWD"`. README.md says that arguments and variables that lead into the project are pointed at each run's copy, and NOTES.md lets "an option such as `-I`" come first.
+- It did: "1 caught, 2 missed", with exit code 1 and no warning. So it does with `CFLAGS=@$PWD/flags`, where that file has `-I` and the project's path, though `@flags` works.
+- It can lose data, against rule 1. With `CHEAP` and two files a.out and b.out, the command `bash -c ". ./rules.sh; is_cheap 5 || { rm {$PWD/a.out,$PWD/b.out}; false; }"` removed the project's own a.out, with no warning.
+- NOTES.md's rule for a whole path leaves out `@` and `{`, but README.md gives no such limit for arguments and variables.
+
+**7. On a large project with many jobs, the timeout isn't the one that's promised.**
+
+Input: shop/rules.sh is `CHEAP`. shop/s.sh has 14 lines such as `is_1() { [ "$1" -eq 1 ]; }`. shop/d has 500 folders, each with 100 .txt files of one byte.
+
+    linkmut shop -j 16 --timeout 1 -- sh -c '. ./rules.sh; if is_cheap 10; then sleep 3; fi; is_cheap 5'
+
+- Right: the `-le` mutant takes 3 s, so it's stopped after 1 s and is a timeout, as it is with `-j 1`.
+- It did: said "with a timeout of 1s", let that run finish, and called it missed, in two tries of two.
+- The timeout that's worked out is wrong too. For tests that are just `. ./rules.sh; is_cheap 5`, README.md's rule gives 2.1 s, and so does `-j 1`. With `-j 16` it was 12.8 s, though a clean run takes milliseconds.
+
+**8. Under an inherited limit on CPU time, an endless loop is called caught.**
+
+Input: shop/rules.sh is `CHEAP`. In bash, with a limit that runs out before the timeout:
+
+    (ulimit -t 1; linkmut shop -- sh -c '. ./rules.sh; while is_cheap 10; do :; done; is_cheap 5')
+
+- Right: "1 caught, 0 missed, 1 timed out", as it says after `ulimit -St 1`. That's rule 5, and README.md and NOTES.md both say that running out of CPU time is a timeout.
+- It did: "2 caught, 0 missed, 0 timed out".
+
+### Gaps for the owner to decide
+SPEC.md, README.md or NOTES.md can be read to allow each of these, and I saw each happen.
+
+- **All runs share `../..`.** Tests that build into `../../dist`, as a package in a larger repository may, ran each other's mutants. "3 caught, 1 missed" with `-j 1` became "4 caught" with `-j 4`, with exit code 0 and no leak.
+- **A linked folder outside the project can lead back in.** With the links `shop/plugin -> ../plugin` and `plugin/shop -> ../shop`, a mutant's run emptied a file of the real project, with no warning. A command that's found on PATH, as a link into the project, runs the project's own file too.
+- **Some comparisons get no mutant, because of their spacing.** `--list` has none for the operators in C's `x==-1`, `x<-5`, `x >5`, `x<'a'` and `x&&!*p`, or in Java's `i<n`.
+- **A tool that refuses hard links never earns a real copy.** `gzip -k data` passes by hand, but gives exit code 3, with "data has 1 other link -- file ignored". No option asks for a copy.
+- **A GLOB that ends in a slash matches at any depth.** `build/` matches src/build too, though README.md says that only of a GLOB with no slash.
+- **Two inputs cost far more than their size.** A sparse file of 2 GB took 4 GB of scratch space. When a rebuild touched one linked output for each source, linkmut took 140 MB of memory for 4,000 sources, and 2.1 GB for 16,000.
+
+### What else I tried, and found right
+- `--list` on the top-level modules of Python's standard library, against Python's own tokenizer. None of its 22,263 mutants was in a string or a comment, and no comparison, `and` or `or` was passed over.
+- 12,000 files of random quotes, brackets and comment marks, with eleven extensions. There was no panic or slowness.
+- `--accept` and `--retest` on 2,083 misses whose lines have control characters, odd Unicode, invalid bytes or a character that's cut by the excerpt, also after reversing and re-indenting the lines.
+- Denied permissions, with root's right to override them dropped: an unreadable folder, with and without `--exclude`, a read-only project, and a run that locks itself out.
+- Variables with odd names, an exported shell function, and absolute and relative PATH entries in the project.
+- A TMPDIR that's relative, empty, missing or a link, and files dated 1960, 1970 and 2400.
+- Closed or full standard streams, an ignored SIGCHLD, and `-j 128`. With 1,024 open files allowed, `-j 400` stops with exit code 2 and says why.
