@@ -68,3 +68,10 @@ catches_both sh -c '. "${0#file://}"; '"$checks" "file://$P/rules.sh"
 new_shop
 echo ". \"\${RULES_FOLDER:-$P}/rules.sh\"; touch \"\${CACHE:-$P/cache}\"" > shop/.env/load
 catches_both sh -c '. .env/load; '"$checks"
+
+# A mutant's run may remove files that a shell's braces name.
+new_shop
+touch shop/a.out shop/b.out
+linkmut 1 shop -- bash -c ". ./rules.sh; is_cheap 5 || { rm {$P/a.out,$P/b.out}; false; }"
+expect_text out '1 caught, 1 missed'
+[ -e shop/a.out ] && [ -e shop/b.out ] || fail "a file of the project was removed"

@@ -1,0 +1,22 @@
+#!/bin/sh
+# Projects that a real compiler builds.
+set -eu
+. "$(dirname "$0")/helpers.sh"
+if ! command -v cc > /dev/null; then
+  echo "this needs cc" > "$SKIP_FILE"
+  exit 0
+fi
+
+# The compiler reads the workspace's headers, however its options name the project.
+P=$(pwd -P)/shop
+mkdir shop
+echo 'int cheap(int p) { return p < 10; }' > shop/rules.h
+echo 'int five(int p) { return p == 5; }' > shop/five.h
+printf '#include <rules.h>\n#include "five.h"\n' > shop/test.c
+echo 'int main(void) { return !cheap(5) || cheap(10) || !five(5); }' >> shop/test.c
+echo "-I$P" > shop/flags
+for CFLAGS in "-isystem$P" "@$P/flags"; do
+  export CFLAGS
+  linkmut 0 shop -- sh -c 'cc $CFLAGS test.c && ./a.out'
+  expect_text out '3 mutants: 3 caught, 0 missed, 0 timed out'
+done
