@@ -605,12 +605,20 @@ table Prefix   | text: Str     | is_whole: Bool {
   quote        | "x '"         | true
   shebang      | "#!"          | true
   option       | "cc -I"       | true
+  long_option  | "cc -isystem" | true
+  from_file    | "cc @"        | true
+  at_sign      | "data@"       | true
+  braces       | "rm x\{"      | true
+  in_braces    | "cc \{-I"     | true
   url          | "file://"     | true
   default      | "$\{TOP:-"    | true
   list         | "roots: ["    | true
   template     | "top = `"     | true
   variable     | "$\{DESTDIR}" | false
   hyphen       | "/mnt/a-"     | false
+  hyphenated   | "/mnt/a-side" | false
+  in_option    | "cc -I/mnt"   | false
+  scope        | "@mnt"        | false
   other_folder | "/mnt"        | false
   dot          | "."           | false
   bang         | "!"           | false

@@ -122,12 +122,20 @@ spec fn starts_word(text: [u8], at: Int) -> Bool {
   at == 0 or (0 < at <= text.size and is_separator(text[at - 1]))
 }
 
+// A dash that begins a word, or the first choice in a shell's braces.
+spec fn starts_option(text: [u8], at: Int) -> Bool {
+  0 <= at < text.size and text[at] == '-' and (starts_word(text, at) or text[at - 1] == '{')
+}
+
 spec fn may_start_path(text: [u8], at: Int) -> Bool {
   0 <= at <= text.size
     and ((any start in 0..=at {
       starts_word(text, start) and every i in start..at { text[i] == '/' }
     })
-      or (at >= 1 and text[at - 1] == '-' and starts_word(text, at - 1))
+      or (at >= 1 and text[at - 1] is '@' | '{')
+      or (any dash in 0..at {
+        starts_option(text, dash) and every i in dash + 1..at { text[i] is 'a'..='z' | 'A'..='Z' }
+      })
       or (at >= 2 and text[at - 2] == '-' and starts_word(text, at - 2))
       or (at >= 2 and text[at - 2] == '#' and text[at - 1] == '!'))
 }

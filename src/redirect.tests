@@ -45,6 +45,11 @@ table Context | before: Str   | after: Str {
   quoted      | " '"          | "'"
   list        | " PATH=/bin:" | ":/lib"
   option      | " -I"         | ""
+  long_option | " -isystem"   | ""
+  from_file   | " @"          | ""
+  at_sign     | " data@"      | ""
+  braces      | " \{"         | ",b}"
+  in_braces   | " \{-iquote"  | "}"
   url         | " file://"    | ""
   database    | " sqlite:///" | ""
 }
@@ -88,6 +93,8 @@ table Word | text: Str {
   slash    | "/"
   letter   | "a"
   dash     | "-"
+  at_sign  | "@"
+  brace    | "\{"
   space    | " "
   newline  | "\n"
 }
