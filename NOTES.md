@@ -13,7 +13,7 @@
    - What a link leads to outside the project is shared and unwatched, like a database.
    - A folder's `chattr` flags, and a new value of an attribute that it was made with, can reach the next run.
 7. A mutant isn't called a timeout, or caught, just because its file's new date set off a rebuild. The exception is a build step that only one file's new date sets off, and not the new dates of all the files that have mutants.
-8. Tests that follow my project's real path from one of its text files reach their own workspace, and never my project or another run's workspace.
+8. Tests that follow my project's path, where it stands whole in an argument, a variable or one of its text files, reach their own workspace, and never my project or another run's workspace.
 9. A GLOB that matches nothing never passes unremarked, and one that matches something is never complained of.
 10. A warning never changes the report or the exit code.
 11. A miss is accepted only by an entry that fits it, and no entry accepts two. Every other miss is shown, and gives exit code 1.
@@ -40,7 +40,7 @@
 - Copies keep their modes and modification times, except that their owner can always read them, set-id and sticky bits are dropped, and a time in the future becomes the snapshot's. Sockets, pipes and devices are left out, and hard links within the project become separate files.
 - If a run changes a folder's owner or group, or adds or removes one of its extended attributes or ACLs, that workspace is made anew. It isn't a leak.
 - A link that leaves the project still leads to the same place. A link to a folder above the project is refused.
-- A path stands whole if it's between separators, which are a space, a tab, a newline and any of ``:=,;'"`()[]<>|&``. A slash or `}` may follow it. Slashes, an option such as `-I`, or the dash of `${NAME:-` may come first. In a file, it also counts right after `#!`, and before a carriage return.
+- A path stands whole if it's between separators, which are a space, a tab, a newline and any of ``:=,;'"`()[]<>|&``. A slash or `}` may follow it. Slashes may come first. It also counts right after any `@` or `{`, and right after an option. That's a dash and any number of letters, as in `-isystem` and `${NAME:-`, after a separator or `{`. After a separator, it may also be a dash and any one byte. In a file, it also counts right after `#!`, and before a carriage return.
 - A file with the project's path keeps its other bytes, its mode and its date. A test's change to it reaches no other run, and isn't a leak.
 - A mutant is made from my own file, and then the paths in it are pointed at the workspace. So a path that the mutant itself breaks stays as the mutant has it. `--list` and the report give my own file's lines, columns and text.
 - A path to an excluded file is pointed at the workspace too, where it's missing.

@@ -79,16 +79,22 @@ fn is_path_at(text: [u8], at: Size, path: [u8]) -> Bool {
 }
 
 fn may_precede_path(before: [u8]) -> Bool {
-  // An option's letter may come first, as in -I/path, and so may the slashes of file:///path.
+  if before.last() is some('@' | '{') or ends_with_option(before) { return true }
+
+  // A short option needn't be a letter.
   if before.last_items(2) is ['-', _] and is_between_words(before[..before.size - 2]) {
     return true
   }
 
-  // So may the dash of a shell's ${NAME:-/path}.
-  if before.last() == '-' and is_between_words(before[..before.size - 1]) { return true }
-
+  // Slashes may come first, as in file:///path.
   last = before.find_last_where(byte => byte != '/') else return true
   separators.has(before[last])
+}
+
+// A dash and any number of letters, as in -I/path, -isystem/path and a shell's ${NAME:-/path}.
+fn ends_with_option(text: [u8]) -> Bool {
+  dash = text.find_last_where(byte => not byte.is_letter()) else return false
+  text[dash] == '-' and (is_between_words(text[..dash]) or text[dash - 1] == '{')
 }
 
 fn is_between_words(before: [u8]) -> Bool {
