@@ -324,6 +324,63 @@ test "whoever leaks and whenever, each mutant gets the verdict that it would get
   })
 }
 
+table Program | contents: Str {
+  compiled    | "\u{7f}ELF\0"
+  script      | "#!/bin/sh\n"
+  bare_script | "exit\n"
+}
+
+type Use = executes | opens_to_write | rewrites
+data ProgramUse { program: Program, use: Use, delay: Tenths }
+ProgramUse is Json
+
+type ProgramUses = List<ProgramUse> where 2 <= it.size <= 6
+
+// Linux won't have one inode both executed and open for writing. The fake disk would, so each run
+// puts a marker in its workspace while it does either, and fails if it finds one of the other kind.
+fn use_program() -> Bool {
+  index = io.read_text("code.py").lines().find("False") else return true
+  ProgramUse { program, use, delay } = json.decode<List<ProgramUse>>(io.read_text("plan"))[index]
+  _ = tasks.sleep(delay * 100ms)
+  path: Path = "./{program.name}"
+  inode = io.stat(path)?.inode else panic("it's in the project")
+  (own, other) = if use is :executes { ("running", "open") } else { ("open", "running") }
+  scratch = io.Folder.open_to_read("../..")
+  if scratch.list_names().any(home => scratch.exists("{home}/p/{other}-{inode}")) { return false }
+  io.save("./{own}-{inode}", "")
+  _ = tasks.sleep(1s)
+  if use is :rewrites { io.open_to_write(path).write_at(0, "new") }
+  true
+}
+
+fn busy_tests(_name: Str) -> u8 {
+  if use_program() catch e { panic("no workspace: {e}") } { 0 } else { 1 }
+}
+
+test "whichever runs execute a program and whichever write it, none finds it busy" (
+  planned: ProgramUses,
+) with scenarios {
+  files: List<(Str, [u8])> = [("p/README", ""), ("p/LICENSE", "")]
+  scenarios.run(
+    main,
+    autostart: false,
+    settings: ["TMPDIR=/tmp"],
+    files: files,
+    other_programs: busy_tests,
+    () => {
+      for program in Program.all {
+        scenarios.write_file("p/{program.name}", program.contents)
+        main_host().run_function(() => file_details.chmod("p/{program.name}", 0o755))
+      }
+
+      scenarios.write_file("p/code.py", "True\n".repeat(planned.size))
+      scenarios.write_file("p/plan", json.encode(planned))
+      expect run_command("p -j 3 -- check").stdout
+        .ends_with(": 0 caught, {planned.size} missed, 0 timed out\n")
+    },
+  )
+}
+
 type Outcomes = List<Outcome> where 1 <= it.size <= 6
 
 fn plan_without_mischief(outcomes: [Outcome]) -> Text {

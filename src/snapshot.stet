@@ -122,7 +122,11 @@ pub fn Snapshot.shares(self, path: Str, found: system.Stat) -> Bool {
 // Gives a workspace the file at `path`. `place` starts at the scratch folder.
 pub fn Snapshot.link(edit self, path: Str, place: Str) {
   // Only a file that's checked for damage is linked, and never one that has leaked.
-  proved require @entries.any(entry => entry.kind is :file and entry.path == path)
+  // Linux won't let one run write a file that another is executing, so nor is a program linked.
+  proved require @entries.any(entry => {
+    entry.kind is :file and entry.path == path and entry.mode & 0o111 == 0
+  })
+
   proved require not @unshared.has(path)
   claim before file_details.make_hard_link_in(_, from, _) { from == in_snapshot(path) }
 
