@@ -20,6 +20,7 @@
 12. Moving lines within a file, or re-indenting them with spaces and tabs, never, by itself, brings an accepted miss back. The exception is a deeply indented line that moves to or from a byte order mark. Among identical lines, it can change which are accepted, but not how many.
 13. In a retest's report, every entry has had all its chosen mutants tested, or is named as untested.
 14. With `--timeout`, a slow first clean run never, by itself, lengthens the timeout or ends the session.
+15. A mutant is never called caught because another run was executing one of my project's files.
 
 ## Other rules
 - A timeout is neither caught nor missed, and doesn't change the exit code. Running out of CPU time is a timeout, but a loop that fails first on the memory or file-size limit is caught.
@@ -28,6 +29,7 @@
 - If the unaltered tests don't fit in `--timeout`, that's found only after the mutants, and the error advises a larger one.
 - In the side-by-side clean runs, the new dates are a microsecond apart, in the reverse of the files' old order. So a source that's generated from another looks out of date.
 - Removing, replacing or linking to a linked file counts as a leak, since it can't be told from a change that was undone.
+- A program is any file with an execute bit. A change to a workspace's kept copy of one counts as a leak, as it would for a link, but a lock on it doesn't. It's found when that workspace's own run ends.
 - An exclusive lock on a linked file counts as a leak, except with `--jobs 1`. It throws out the round's finished runs too, and isn't traced to one of them.
 - If TMPDIR is on tmpfs, a leak throws out the round's finished runs too. A write through a memory mapping leaves no stamp there, and the repair could erase one.
 - A test that damages the snapshot of a file that already has real copies ends the session, with exit code 2. So does a command that can't be started.

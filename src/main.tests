@@ -375,8 +375,12 @@ test "whichever runs execute a program and whichever write it, none finds it bus
 
       scenarios.write_file("p/code.py", "True\n".repeat(planned.size))
       scenarios.write_file("p/plan", json.encode(planned))
-      expect run_command("p -j 3 -- check").stdout
-        .ends_with(": 0 caught, {planned.size} missed, 0 timed out\n")
+      report = run_command("p -j 3 -- check").stdout
+      expect report.ends_with(": 0 caught, {planned.size} missed, 0 timed out\n")
+      for program in Program.all {
+        expect report.contains("leak {program.name} was written to")
+          == planned.any(each => each.program == program and each.use is :rewrites)
+      }
     },
   )
 }

@@ -109,7 +109,15 @@ fn Runner.run_until_intact(edit self, jobs: [Job], timeout: Duration?) -> List<R
 
   loop {
     runs = @run_each(jobs, timeout)
-    damaged = @snapshot.find_silent_damage()
+    var damaged = @snapshot.find_silent_damage()
+
+    // Each workspace has its own kept copies, which is too much to read where there's no need.
+    if @setup.can_hide_writes() {
+      for workspace in @idle {
+        for path in workspace.find_silent_damage(@snapshot) { damaged[path] = :written }
+      }
+    }
+
     if damaged.is_empty() { return runs }
     @repair(damaged, suspects: jobs)
   }
@@ -220,7 +228,7 @@ fn Runner.start_waiting(edit self, edit schedule: Schedule, jobs: [Job], timeout
   }
 }
 
-// Keeps a run that has ended, unless anything has damaged the snapshot by now.
+// Keeps a run that has ended, unless anything has damaged the snapshot or its kept copies by now.
 fn Runner.finish(
   edit self,
   edit schedule: Schedule,
@@ -259,8 +267,9 @@ fn Runner.finish(
 
   // Cleaning comes first, because removing a link that the run moved counts as its damage.
   changed_copies = active.workspace.clean(@snapshot)
+  var damaged = @snapshot.find_damage()
+  for path, damage in active.workspace.find_damage(@snapshot) { damaged[path] = damage }
   @idle.push(active.workspace)
-  damaged = @snapshot.find_damage()
   if damaged.is_empty() {
     was_redated = jobs[job] is :redated(_)
     schedule.accept(job, Run { ending: ending_of(status), time, output, was_redated })

@@ -114,6 +114,10 @@ pub fn Snapshot.files(self) -> io.Folder { @scratch.subfolder(in_snapshot("")) }
 
 pub fn Snapshot.has_folder(self, path: Str) -> Bool { @folders.has(path) }
 
+// Whether each workspace keeps a copy of this file in place of a link, since runs that shared it
+// could fail without changing it.
+pub fn Snapshot.keeps_apart(self, entry: Entry) -> Bool { entry.mode & 0o111 != 0 }
+
 // Whether a workspace's file at `path` is a link to the snapshot's, as it should be.
 pub fn Snapshot.shares(self, path: Str, found: system.Stat) -> Bool {
   found.kind is :file and @expected.get(path)?.inode == found.inode and not @unshared.has(path)

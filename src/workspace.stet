@@ -2,13 +2,14 @@
 // links, and those stay from one run to the next, so a run costs only a look at each file.
 import file_details
 import io
+import system
 import ./disk
 import ./links
 import ./mutants { Source }
 import ./project { Entry }
 import ./redirect { ProjectPath }
 import ./snapshot { Snapshot }
-import ./stamps { Stamp }
+import ./stamps { Damage, Stamp }
 
 pub type Workspace {
   // The name of the project's folder, which some tools depend on.
@@ -17,10 +18,15 @@ pub type Workspace {
   // The run's own folder. Each run gets a new one, so that a cache outside the workspace can't take
   // it for an earlier run.
   home: Text,
-  // The folders and hard links that are in place.
+  // The folders, hard links and kept copies that are in place.
   present: Set<Text> = Set(),
   // The real copies of files that have leaked, with the stamps that they were made with.
   copies: Map<Text, Stamp> = Map(),
+  // The same for the files that the snapshot keeps apart. These copies stay from run to run as the
+  // links do, so they're watched as the snapshot is.
+  kept: Map<Text, Stamp> = Map(),
+  // The kept copies that were found to have other bytes, just before they were removed.
+  spoiled: Set<Text> = Set(),
   // The marks that the folders were made with, and whether a run has changed those of any.
   first_marks: Marks? = none,
   is_marked: Bool = false,
@@ -79,7 +85,8 @@ pub fn Workspace.prepare(edit self, edit snapshot: Snapshot, run_number: Int, ne
   for index in 0..snapshot.entries.size {
     entry = snapshot.entries[index]
     if new_contents.get(entry.path) is some(contents) {
-      @swap_in(edit snapshot, Entry { ..entry, modified: new_dates[entry.path] }, contents)
+      @take_out(edit snapshot, entry.path)
+      @swap_in(snapshot, Entry { ..entry, modified: new_dates[entry.path] }, contents)
     } else if not @present.has(entry.path) {
       place = @place_of(entry.path)
       match entry.kind {
@@ -88,6 +95,7 @@ pub fn Workspace.prepare(edit self, edit snapshot: Snapshot, run_number: Int, ne
           snapshot.redirect_to(entry, place, @absolute(@top()))
         :file if snapshot.unshared.has(entry.path) =>
           @copies[entry.path] = snapshot.copy_to(entry, place)
+        :file if snapshot.keeps_apart(entry) => @kept[entry.path] = snapshot.copy_to(entry, place)
         :file => snapshot.link(entry.path, place)
         :link(target) => links.create(snapshot.scratch, place, target)
       }
@@ -108,13 +116,24 @@ pub fn Workspace.prepare(edit self, edit snapshot: Snapshot, run_number: Int, ne
 
 // Removes a cleaned workspace. Its links go first, or their loss would look like a leak.
 fn Workspace.start_over(edit self, edit snapshot: Snapshot) {
-  for path in @present {
-    if not snapshot.has_folder(path) { snapshot.unlink(path, @place_of(path)) }
+  for path in @present.keys() {
+    if not snapshot.has_folder(path) { @take_out(edit snapshot, path) }
   }
 
   @remove(snapshot)
   @present.clear()
   @is_marked = false
+}
+
+// Removes the link or the kept copy at `path`, if there is one.
+fn Workspace.take_out(edit self, edit snapshot: Snapshot, path: Str) {
+  place = @place_of(path)
+  if @kept.swap_remove(path) is not none {
+    if not snapshot.has_original_bytes(path, place) { @spoiled.add(path) }
+    snapshot.scratch.remove(place, durable: false)
+  } else if @present.has(path) {
+    snapshot.unlink(path, place)
+  }
 }
 
 // A redirected file keeps its date, so it mustn't keep its size too. A cache that goes by those, as
@@ -125,22 +144,21 @@ fn Workspace.choose_home(edit self, run_number: Int, project_path: ProjectPath) 
 }
 
 // The file has to be a new one. Writing to the link, or dating it, would alter every workspace.
-fn Workspace.swap_in(self, edit snapshot: Snapshot, entry: Entry, contents: [u8]) {
+fn Workspace.swap_in(self, snapshot: Snapshot, entry: Entry, contents: [u8]) {
   claim before disk.create_file(_, path, _, _) { path == @place_of(entry.path) }
   claim before io.File.add(_, bytes) {
-    bytes == (old snapshot).project_path.redirect(contents, @absolute(@top()))
+    bytes == snapshot.project_path.redirect(contents, @absolute(@top()))
   }
 
   claim if succeeds { io.File.add.calls.size == 1 }
 
-  place = @place_of(entry.path)
-  if @present.has(entry.path) { snapshot.unlink(entry.path, place) }
   redirected = snapshot.project_path.redirect(contents, @absolute(@top()))
-  disk.create_file(snapshot.scratch, place, entry, file => file.add(redirected))
+  disk.create_file(snapshot.scratch, @place_of(entry.path), entry, file => file.add(redirected))
 }
 
-// After a run, removes everything but the project's folders and the hard links that are still
-// right. Returns the paths of the real copies that the run changed or removed.
+// After a run, removes everything but the project's folders, and the hard links and kept copies
+// that are still there. Returns the paths of the leaked files whose copies the run changed or
+// removed.
 pub fn Workspace.clean(edit self, snapshot: Snapshot) -> List<Text> {
   scratch = snapshot.scratch
   @present.clear()
@@ -153,7 +171,7 @@ pub fn Workspace.clean(edit self, snapshot: Snapshot) -> List<Text> {
       path = project.join(folder, found.name)
       if found.stat.kind is :folder and snapshot.has_folder(path) {
         pending.push(path)
-      } else if snapshot.shares(path, found.stat) {
+      } else if snapshot.shares(path, found.stat) or @keeps(path, found.stat) {
         @present.add(path)
       } else {
         if @is_untouched_copy(snapshot, path) { untouched.add(path) }
@@ -163,6 +181,30 @@ pub fn Workspace.clean(edit self, snapshot: Snapshot) -> List<Text> {
   }
 
   @copies.keys().filter(path => not untouched.has(path))
+}
+
+fn Workspace.keeps(self, path: Str, found: system.Stat) -> Bool {
+  found.kind is :file and @kept.get(path)?.inode == found.inode
+}
+
+// Returns the kept copies that have been touched. The workspace has to be cleaned first.
+pub fn Workspace.find_damage(self, snapshot: Snapshot) -> Map<Text, Damage> {
+  var damaged = Map<Text, Damage>()
+  for path, stamp in @kept {
+    if not @present.has(path) {
+      damaged[path] = :touched
+    } else if stamp.damage(stamps.read(snapshot.scratch, @place_of(path))) is some(damage) {
+      damaged[path] = damage
+    }
+  }
+
+  damaged
+}
+
+// Reads the kept copies, and returns those that have or had a write which left no stamp.
+pub fn Workspace.find_silent_damage(self, snapshot: Snapshot) -> List<Text> {
+  @spoiled.keys()
+    + @kept.keys().filter(path => not snapshot.has_original_bytes(path, @place_of(path)))
 }
 
 // Opens a folder that will be used again, whatever a run did to its mode.

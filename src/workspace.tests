@@ -36,6 +36,33 @@ test "an altered file is in one workspace, for one run" {
   expect snapshot.find_damage().is_empty()
 }
 
+test "each workspace has its own copy of a program, which stays from run to run" {
+  var snapshot = sample.take_snapshot()
+  var first = sample.new_workspace(), second = sample.new_workspace()
+  first.prepare(edit snapshot, 1, [])
+  second.prepare(edit snapshot, 2, [])
+  expect not io.is_same_file("scratch/run-1/shop/run", "scratch/run-2/shop/run")
+
+  made = stamps.read_existing(snapshot.scratch, "run-1/shop/run")
+  _ = first.clean(snapshot)
+  expect first.find_damage(snapshot).is_empty() and first.find_silent_damage(snapshot).is_empty()
+  stamps.wait_for_tick(snapshot.scratch)
+  first.prepare(edit snapshot, 3, [])
+  expect stamps.read(snapshot.scratch, "run-3/shop/run") == made
+}
+
+test "a write to a kept copy is found by reading it, even after a mutant has taken its place" {
+  var snapshot = sample.take_snapshot(), workspace = sample.new_workspace()
+  workspace.prepare(edit snapshot, 1, [])
+  snapshot.scratch.open_to_write("run-1/shop/run").write_at(0, "X")
+  _ = workspace.clean(snapshot)
+  expect workspace.find_silent_damage(snapshot) == ["run"]
+
+  workspace.prepare(edit snapshot, 2, [Source { path: "run", contents: "altered".bytes }])
+  _ = workspace.clean(snapshot)
+  expect workspace.find_silent_damage(snapshot) == ["run"]
+}
+
 test "a file with the project's path is made anew for each run, with its mode and its date" {
   last_week = system.FileTime.of(Clock.now() - 168h)
   io.save("shop/run", "#!/here/shop/sh")

@@ -48,6 +48,11 @@ printf '#!/bin/sh\n%s\n' "$(shop_test 'is_cheap 10 && chmod -x check; sleep 0.2'
 chmod +x shop/check
 linkmut 1 shop -j 2 -- ./check
 expect_shop_verdicts
+expect_text out 'leak check had its mode changed'
+
+linkmut 1 shop -j 2 -- sh -c "$(shop_test '[ -x check ] || exit 1; is_free 0 || rm check')"
+expect_shop_verdicts
+expect_text out 'leak check was removed, replaced'
 
 linkmut 1 shop -j 2 -- sh -c "$(shop_test 'is_free 0 || rm -rf "$(dirname "$PWD")"')"
 expect_shop_verdicts

@@ -20,10 +20,15 @@ END
 spoil='if is_cheap 10; then "$PYTHON" -S "$HERE/spoil.py"; exit 0; fi'
 PYTHON=$(python3 -c 'import sys; print(sys.executable)')
 export PYTHON
-linkmut 1 shop -j 1 -- sh -c "$(shop_test "$spoil")"
-expect_shop_verdicts
-expect_text out 'leak price was written to'
-expect_text out '  by the tests of rules.sh:1:21: `-lt` to `-le`'
+
+# With the first mode, the file is a program, so the workspace keeps a copy of it.
+for mode in 755 644; do
+  chmod $mode shop/price
+  linkmut 1 shop -j 1 -- sh -c "$(shop_test "$spoil")"
+  expect_shop_verdicts
+  expect_text out 'leak price was written to'
+  expect_text out '  by the tests of rules.sh:1:21: `-lt` to `-le`'
+done
 
 # A later mutant leaks through the same file in the usual way, so its repair erases both.
 echo 'is_late() { false; }' >> shop/rules.sh
