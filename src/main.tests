@@ -6,6 +6,7 @@ import system
 import tasks
 import unix
 import server/scenarios { CommandResult, main_host, run_command }
+import ./stamps { Stamp }
 
 fn with_project(scene: fn()) {
   files: List<(Str, [u8])> = [
@@ -381,6 +382,61 @@ test "whichever runs execute a program and whichever write it, none finds it bus
         expect report.contains("leak {program.name} was written to")
           == planned.any(each => each.program == program and each.use is :rewrites)
       }
+    },
+  )
+}
+
+// What a run does to its own workspace, after it has read the project's files.
+type Parting = leaves_it | marks_a_folder | moves_a_folder_out | removes_an_empty_folder
+data Reading { time: Tenths, parting: Parting }
+Reading is Json
+
+type Readings = List<Reading> where 2 <= it.size <= 6
+
+fn read_all_stamps() -> List<Stamp?> {
+  top = io.Folder.open_to_read(".")
+  top.walk(enter: _ => true).map(found => stamps.read(top, found.name))
+}
+
+// As tar does, this fails if a file changes while it's being read.
+fn read_unchanged_files() -> Bool {
+  readings = json.decode<List<Reading>>(io.read_text("plan"))
+  sources = List.filled_by(readings.size, index => io.read_text("./{index}.py"))
+  reading = readings[sources.find("False") else return true]
+  before = read_all_stamps()
+  _ = tasks.sleep(reading.time * 100ms)
+  if read_all_stamps() != before { return false }
+  match reading.parting {
+    :leaves_it => {}
+    :marks_a_folder => file_details.set_metadata(io.Folder.open_to_edit("data"), user: 7)
+    :moves_a_folder_out => io.rename("data", "/here/moved-{Random.below(1 << 40)}")
+    :removes_an_empty_folder => io.remove("empty")
+  }
+
+  true
+}
+
+fn reading_tests(_name: Str) -> u8 {
+  if read_unchanged_files() catch e { panic("no workspace: {e}") } { 0 } else { 1 }
+}
+
+test "whatever the other workspaces need, a run that changes no file sees none change" (
+  readings: Readings,
+  jobs: FewJobs,
+) with scenarios {
+  scenarios.run(
+    main,
+    autostart: false,
+    settings: ["TMPDIR=/tmp"],
+    other_programs: reading_tests,
+    () => {
+      for index, _ in readings { scenarios.write_file("p/{index}.py", "True") }
+      scenarios.write_file("p/plan", json.encode(readings))
+      scenarios.write_file("p/data/rates", "")
+      main_host().run_function(() => io.make_folders("p/empty"))
+      report = run_command("p -j {jobs} -- check").stdout
+      expect report.ends_with(": 0 caught, {readings.size} missed, 0 timed out\n")
+      expect not report.contains("leak")
     },
   )
 }

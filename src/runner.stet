@@ -74,6 +74,10 @@ pub fn Runner.run_all(edit self, jobs: [Job], timeout: Duration?) -> List<Run> {
 
   claim if fails { Runner.stop_tests called }
 
+  // Links are made and undone only as the runs are being started.
+  claim never uses Snapshot.link except [Runner.start_waiting]
+  claim never uses Snapshot.unlink except [Runner.start_waiting]
+
   // The tests are started in one place, for these jobs and under this timeout.
   claim never uses Launcher.start except [Runner.start_waiting]
   claim before Runner.start_waiting(_, _, given, _) { given == jobs }
@@ -200,6 +204,11 @@ fn Runner.start_waiting(edit self, edit schedule: Schedule, jobs: [Job], timeout
   claim before Launcher.start(_, _, _) {
     after Workspace.prepare(_, _, _, _) returned _ { stamps.wait_for_tick returned _ }
   }
+
+  // Adding or removing a link changes the file's ctime in every workspace, so it's done only while
+  // no tests are running.
+  claim before Snapshot.link(_, _, _) { (old @active).is_empty() and Launcher.start never called }
+  claim before Snapshot.unlink(_, _, _) { (old @active).is_empty() and Launcher.start never called }
 
   var ready = List<(Size, Workspace)>()
   while schedule.start_next() is some(job) {
