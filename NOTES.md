@@ -20,7 +20,7 @@
 12. Moving lines within a file, or re-indenting them with spaces and tabs, never, by itself, brings an accepted miss back. The exception is a deeply indented line that moves to or from a byte order mark. Among identical lines, it can change which are accepted, but not how many.
 13. In a retest's report, every entry has had all its chosen mutants tested, or is named as untested.
 14. With `--timeout`, a slow first clean run never, by itself, lengthens the timeout or ends the session.
-15. A mutant is never called caught because another run was executing one of my project's files.
+15. A mutant is never called caught because another run was executing one of my project's files, or because linkmut was preparing or clearing another workspace.
 
 ## Other rules
 - A timeout is neither caught nor missed, and doesn't change the exit code. Running out of CPU time is a timeout, but a loop that fails first on the memory or file-size limit is caught.
@@ -29,7 +29,7 @@
 - If the unaltered tests don't fit in `--timeout`, that's found only after the mutants, and the error advises a larger one.
 - In the side-by-side clean runs, the new dates are a microsecond apart, in the reverse of the files' old order. So a source that's generated from another looks out of date.
 - Removing, replacing or linking to a linked file counts as a leak, since it can't be told from a change that was undone.
-- A program is any file with an execute bit. A change to a workspace's kept copy of one counts as a leak, as it would for a link, but a lock on it doesn't. It's found when that workspace's own run ends.
+- A program is any file with an execute bit. A change to a workspace's kept copy of a program, or of a file that has mutants, counts as a leak, as it would for a link, but a lock on it doesn't. It's found when that workspace's own run ends.
 - An exclusive lock on a linked file counts as a leak, except with `--jobs 1`. It throws out the round's finished runs too, and isn't traced to one of them.
 - If TMPDIR is on tmpfs, a leak throws out the round's finished runs too. A write through a memory mapping leaves no stamp there, and the repair could erase one.
 - A test that damages the snapshot of a file that already has real copies ends the session, with exit code 2. So does a command that can't be started.
@@ -40,7 +40,7 @@
 - No resource limit is raised above the one that linkmut was started with.
 - A workspace's folder has the project's name, at a new path for each run. That's never just as long as the project's, so a cache that goes by a file's date and size sees that a path in it has changed.
 - Copies keep their modes and modification times, except that their owner can always read them, set-id and sticky bits are dropped, and a time in the future becomes the snapshot's. Sockets, pipes and devices are left out, and hard links within the project become separate files.
-- If a run changes a folder's owner or group, or adds or removes one of its extended attributes or ACLs, that workspace is made anew. It isn't a leak.
+- If a run changes a folder's owner or group, or adds or removes one of its extended attributes or ACLs, that workspace is made anew. It isn't a leak. But linking changes a file's ctime in every workspace, so no more runs start until those under way have ended. They wait too if a run has moved a folder of linked files out of its workspace.
 - A link that leaves the project still leads to the same place. A link to a folder above the project is refused.
 - A path stands whole if it's between separators, which are a space, a tab, a newline and any of ``:=,;'"`()[]<>|&``. A slash or `}` may follow it. Slashes may come first. It also counts right after any `@` or `{`, and right after an option. That's a dash and any number of letters, as in `-isystem` and `${NAME:-`, after a separator or `{`. After a separator, it may also be a dash and any one byte. In a file, it also counts right after `#!`, and before a carriage return.
 - A file with the project's path keeps its other bytes, its mode and its date. A test's change to it reaches no other run, and isn't a leak.

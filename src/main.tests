@@ -409,7 +409,7 @@ fn read_unchanged_files() -> Bool {
   match reading.parting {
     :leaves_it => {}
     :marks_a_folder => file_details.set_metadata(io.Folder.open_to_edit("data"), user: 7)
-    :moves_a_folder_out => io.rename("data", "/here/moved-{Random.below(1 << 40)}")
+    :moves_a_folder_out => io.rename("data", "/tmp/moved-{Random.below(1 << 40)}")
     :removes_an_empty_folder => io.remove("empty")
   }
 

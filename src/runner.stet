@@ -192,6 +192,11 @@ spec fn is_prepared(folder: Str, jobs: [Job], job: Size, sources: [Source]) -> B
     }
 }
 
+// If a workspace has to be linked, nothing starts until the runs under way have ended.
+fn Runner.can_prepare(self) -> Bool {
+  @active.is_empty() or (not @idle.is_empty() and @idle.all(workspace => workspace.is_linked))
+}
+
 // Prepares all the workspaces first, so that the clean runs really do run side by side.
 fn Runner.start_waiting(edit self, edit schedule: Schedule, jobs: [Job], timeout: Duration?) {
   // Each process is filed under the job whose files have just been put in its workspace.
@@ -211,7 +216,7 @@ fn Runner.start_waiting(edit self, edit schedule: Schedule, jobs: [Job], timeout
   claim before Snapshot.unlink(_, _, _) { (old @active).is_empty() and Launcher.start never called }
 
   var ready = List<(Size, Workspace)>()
-  while schedule.start_next() is some(job) {
+  while @can_prepare() and schedule.start_next() is some(job) {
     invariant every (started, workspace) in ready {
       is_prepared(workspace.absolute(workspace.top()), jobs, started, @sources)
     }

@@ -171,7 +171,7 @@ fn run_in(scratch_path: Path, top: io.Folder, real_top: Str, plan: Plan) -> Find
   var entries = copy listed
   links.retarget(edit entries, real_top)
   scratch = io.Folder.open_to_edit(scratch_path)
-  snapshot = Snapshot.create(top, ProjectPath(real_top), entries, scratch)
+  var snapshot = Snapshot.create(top, ProjectPath(real_top), entries, scratch)
 
   sources = project.read_sources(snapshot.files(), snapshot.entries, plan.selection)
   found = saved.choose_mutants(mutants.find(sources), sources, plan.retest)
@@ -183,6 +183,7 @@ fn run_in(scratch_path: Path, top: io.Folder, real_top: Str, plan: Plan) -> Find
     fail error.other("there's nothing to mutate, so choose files with --mutate")
   }
 
+  snapshot.set_mutated(Set.of(found.map(mutant => sources[mutant.source].path)))
   real_scratch = io.real_path(scratch_path)
   setup = Setup {
     project_name: real_top.cut_last('/').1 else panic("a real path is absolute"),

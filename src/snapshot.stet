@@ -19,6 +19,8 @@ pub type Snapshot {
   pub readonly project_path: ProjectPath,
   // The text files that have the project's path in them. Each run gets its own version of these.
   pub readonly redirected: Set<Text>,
+  // The files that have a mutant.
+  mutated: Set<Text> = Set(),
   // What each file's stamp is, unless a test has touched it.
   expected: Map<Text, Stamp>,
   reserve_stamps: Map<Text, Stamp>,
@@ -114,9 +116,21 @@ pub fn Snapshot.files(self) -> io.Folder { @scratch.subfolder(in_snapshot("")) }
 
 pub fn Snapshot.has_folder(self, path: Str) -> Bool { @folders.has(path) }
 
-// Whether each workspace keeps a copy of this file in place of a link, since runs that shared it
-// could fail without changing it.
-pub fn Snapshot.keeps_apart(self, entry: Entry) -> Bool { entry.mode & 0o111 != 0 }
+// Names the files that runs will have new versions of. This comes before any workspace is made.
+pub fn Snapshot.set_mutated(edit self, take paths: Set<Text>) { @mutated = paths }
+
+// How a workspace gets a file. A `kept` copy stays from run to run, and a `fresh` one doesn't.
+pub type Supply = linked | kept | fresh | redirected
+
+pub fn Snapshot.supply_of(self, entry: Entry) -> Supply {
+  if @redirected.has(entry.path) { return :redirected }
+  if @unshared.has(entry.path) { return :fresh }
+
+  // A program can't be rewritten while another run executes it. And swapping a link for a mutant
+  // would change the ctime of a file that other runs are reading.
+  is_program = entry.mode & 0o111 != 0
+  if is_program or @mutated.has(entry.path) { :kept } else { :linked }
+}
 
 // Whether a workspace's file at `path` is a link to the snapshot's, as it should be.
 pub fn Snapshot.shares(self, path: Str, found: system.Stat) -> Bool {
@@ -125,8 +139,7 @@ pub fn Snapshot.shares(self, path: Str, found: system.Stat) -> Bool {
 
 // Gives a workspace the file at `path`. `place` starts at the scratch folder.
 pub fn Snapshot.link(edit self, path: Str, place: Str) {
-  // Only a file that's checked for damage is linked, and never one that has leaked.
-  // Linux won't let one run write a file that another is executing, so nor is a program linked.
+  // Only a file that's checked for damage is linked, and never a program or one that has leaked.
   proved require @entries.any(entry => {
     entry.kind is :file and entry.path == path and entry.mode & 0o111 == 0
   })

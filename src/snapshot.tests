@@ -1,7 +1,6 @@
 import error
 import file_details
 import io
-import ./mutants { Source }
 import ./sample { contents }
 import ./stamps { Damage }
 import ./workspace { Workspace }
@@ -54,8 +53,9 @@ test "a leak is found and repaired, and its repeat changes only a real copy" {
 
   // Linking and unlinking the damaged file for another run mustn't hide the damage.
   var second = start_run(edit snapshot, 2)
+  file_details.set_metadata(snapshot.scratch, "run-2/shop/empty", user: 7)
   _ = second.clean(snapshot)
-  second.prepare(edit snapshot, 3, [Source { path: "src/a.c", contents: [] }])
+  second.prepare(edit snapshot, 3, [])
   damaged = snapshot.find_damage()
   expect damaged == Map.of_pairs([(copy "src/a.c", harm.damage)])
 

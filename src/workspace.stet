@@ -1,5 +1,5 @@
-// A folder that looks like the project, for one run of the tests at a time. Its files are hard
-// links, and those stay from one run to the next, so a run costs only a look at each file.
+// A folder that looks like the project, for one run of the tests at a time. Most of its files
+// are hard links, and those stay from one run to the next, so a run costs only a look at each file.
 import file_details
 import io
 import system
@@ -20,10 +20,13 @@ pub type Workspace {
   home: Text,
   // The folders, hard links and kept copies that are in place.
   present: Set<Text> = Set(),
+  // How many hard links it should have, and whether it can be used again with the ones that it has.
+  link_count: Size = 0,
+  pub readonly is_linked: Bool = false,
   // The real copies of files that have leaked, with the stamps that they were made with.
   copies: Map<Text, Stamp> = Map(),
-  // The same for the files that the snapshot keeps apart. These copies stay from run to run as the
-  // links do, so they're watched as the snapshot is.
+  // The same for programs and the files that have a mutant. These copies stay from run to run as
+  // the links do, so they're watched as the snapshot is.
   kept: Map<Text, Stamp> = Map(),
   // The kept copies that were found to have other bytes, just before they were removed.
   spoiled: Set<Text> = Set(),
@@ -53,7 +56,8 @@ fn Workspace.place_of(self, path: Str) -> Text { project.join(@top(), path) }
 
 pub fn Workspace.absolute(self, place: Str) -> Text { "{@scratch_path}/{place}" }
 
-// Fills a new or cleaned workspace, with `new_files` in place of those that have their paths.
+// Fills a new or cleaned workspace, with `new_files` in place of those that have their paths. None
+// of those may be a file that's linked.
 pub fn Workspace.prepare(edit self, edit snapshot: Snapshot, run_number: Int, new_files: [Source]) {
   // It swaps in each of `new_files` that the project has, and nothing else.
   claim before Workspace.swap_in(_, _, entry, contents) {
@@ -72,31 +76,32 @@ pub fn Workspace.prepare(edit self, edit snapshot: Snapshot, run_number: Int, ne
   claim before Snapshot.link(_, path, _) { not (old snapshot).redirected.has(path) }
   claim before Snapshot.copy_to(_, entry, _) { not (old snapshot).redirected.has(entry.path) }
 
-  if @is_marked { @start_over(edit snapshot) }
+  // No link is made or undone in a workspace that has them all.
+  claim if old @is_linked { Snapshot.link never called and Snapshot.unlink never called }
+
+  if not @is_linked { @link(edit snapshot) }
   old_home = @home
   @choose_home(run_number, snapshot.project_path)
   @copies.clear()
-  if not @present.is_empty() { snapshot.scratch.rename(old_home, @home, durable: false) }
+  snapshot.scratch.rename(old_home, @home, durable: false)
   disk.make_folder(snapshot.scratch, @temp_folder())
-  if @present.is_empty() { @first_marks = marks_of(snapshot.scratch.subfolder(@home)) }
 
   new_contents = Map.of(new_files, file => (file.path, file.contents))
   new_dates = snapshot.new_dates(Set.of(new_contents.keys()))
-  for index in 0..snapshot.entries.size {
-    entry = snapshot.entries[index]
+  for entry in snapshot.entries {
     if new_contents.get(entry.path) is some(contents) {
-      @take_out(edit snapshot, entry.path)
+      @drop_kept(snapshot, entry.path)
       @swap_in(snapshot, Entry { ..entry, modified: new_dates[entry.path] }, contents)
     } else if not @present.has(entry.path) {
       place = @place_of(entry.path)
       match entry.kind {
         :folder => disk.make_folder(snapshot.scratch, place)
-        :file if snapshot.redirected.has(entry.path) =>
-          snapshot.redirect_to(entry, place, @absolute(@top()))
-        :file if snapshot.unshared.has(entry.path) =>
-          @copies[entry.path] = snapshot.copy_to(entry, place)
-        :file if snapshot.keeps_apart(entry) => @kept[entry.path] = snapshot.copy_to(entry, place)
-        :file => snapshot.link(entry.path, place)
+        :file => match snapshot.supply_of(entry) {
+          :redirected => snapshot.redirect_to(entry, place, @absolute(@top()))
+          :fresh => @copies[entry.path] = snapshot.copy_to(entry, place)
+          :kept => @kept[entry.path] = snapshot.copy_to(entry, place)
+          :linked => panic("the links are all in place")
+        }
         :link(target) => links.create(snapshot.scratch, place, target)
       }
     }
@@ -114,10 +119,36 @@ pub fn Workspace.prepare(edit self, edit snapshot: Snapshot, run_number: Int, ne
   }
 }
 
+// Makes the folders and the hard links that a new or cleaned workspace lacks.
+fn Workspace.link(edit self, edit snapshot: Snapshot) {
+  if @is_marked { @start_over(edit snapshot) }
+  if @present.is_empty() {
+    disk.make_folder(snapshot.scratch, @home)
+    @first_marks = marks_of(snapshot.scratch.subfolder(@home))
+  }
+
+  @link_count = 0
+  for index in 0..snapshot.entries.size {
+    entry = snapshot.entries[index]
+    if entry.kind is :folder {
+      if @present.add(entry.path) { disk.make_folder(snapshot.scratch, @place_of(entry.path)) }
+    } else if entry.kind is :file and snapshot.supply_of(entry) is :linked {
+      if @present.add(entry.path) { snapshot.link(entry.path, @place_of(entry.path)) }
+      @link_count += 1
+    }
+  }
+
+  @is_linked = true
+}
+
 // Removes a cleaned workspace. Its links go first, or their loss would look like a leak.
 fn Workspace.start_over(edit self, edit snapshot: Snapshot) {
   for path in @present.keys() {
-    if not snapshot.has_folder(path) { @take_out(edit snapshot, path) }
+    if @kept.has(path) {
+      @drop_kept(snapshot, path)
+    } else if not snapshot.has_folder(path) {
+      snapshot.unlink(path, @place_of(path))
+    }
   }
 
   @remove(snapshot)
@@ -125,15 +156,11 @@ fn Workspace.start_over(edit self, edit snapshot: Snapshot) {
   @is_marked = false
 }
 
-// Removes the link or the kept copy at `path`, if there is one.
-fn Workspace.take_out(edit self, edit snapshot: Snapshot, path: Str) {
-  place = @place_of(path)
-  if @kept.swap_remove(path) is not none {
-    if not snapshot.has_original_bytes(path, place) { @spoiled.add(path) }
-    snapshot.scratch.remove(place, durable: false)
-  } else if @present.has(path) {
-    snapshot.unlink(path, place)
-  }
+// Removes the kept copy at `path`, if there is one.
+fn Workspace.drop_kept(edit self, snapshot: Snapshot, path: Str) {
+  if @kept.swap_remove(path) is none { return }
+  if not snapshot.has_original_bytes(path, @place_of(path)) { @spoiled.add(path) }
+  snapshot.scratch.remove(@place_of(path), durable: false)
 }
 
 // A redirected file keeps its date, so it mustn't keep its size too. A cache that goes by those, as
@@ -143,7 +170,7 @@ fn Workspace.choose_home(edit self, run_number: Int, project_path: ProjectPath) 
   if project_path.is_as_long_as(@absolute(@top())) { @home += "_" }
 }
 
-// The file has to be a new one. Writing to the link, or dating it, would alter every workspace.
+// The file has to be a new one. Writing to a link, or dating it, would alter every workspace.
 fn Workspace.swap_in(self, snapshot: Snapshot, entry: Entry, contents: [u8]) {
   claim before disk.create_file(_, path, _, _) { path == @place_of(entry.path) }
   claim before io.File.add(_, bytes) {
@@ -162,7 +189,7 @@ fn Workspace.swap_in(self, snapshot: Snapshot, entry: Entry, contents: [u8]) {
 pub fn Workspace.clean(edit self, snapshot: Snapshot) -> List<Text> {
   scratch = snapshot.scratch
   @present.clear()
-  var pending = List<Text>(), untouched = Set<Text>()
+  var pending = List<Text>(), untouched = Set<Text>(), links_left = 0
   if @open_home(snapshot) { pending.push("") } else { @remove(snapshot) }
 
   while pending.pop() is some(folder) {
@@ -171,7 +198,10 @@ pub fn Workspace.clean(edit self, snapshot: Snapshot) -> List<Text> {
       path = project.join(folder, found.name)
       if found.stat.kind is :folder and snapshot.has_folder(path) {
         pending.push(path)
-      } else if snapshot.shares(path, found.stat) or @keeps(path, found.stat) {
+      } else if snapshot.shares(path, found.stat) {
+        @present.add(path)
+        links_left += 1
+      } else if @keeps(path, found.stat) {
         @present.add(path)
       } else {
         if @is_untouched_copy(snapshot, path) { untouched.add(path) }
@@ -180,6 +210,8 @@ pub fn Workspace.clean(edit self, snapshot: Snapshot) -> List<Text> {
     }
   }
 
+  // A run can lose links without damaging them, by moving their folder out of the workspace.
+  @is_linked = not @is_marked and not @present.is_empty() and links_left == @link_count
   @copies.keys().filter(path => not untouched.has(path))
 }
 

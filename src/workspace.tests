@@ -36,19 +36,20 @@ test "an altered file is in one workspace, for one run" {
   expect snapshot.find_damage().is_empty()
 }
 
-test "each workspace has its own copy of a program, which stays from run to run" {
+test "each workspace has its own copy of a program or a mutant's file, from run to run" {
   var snapshot = sample.take_snapshot()
+  snapshot.set_mutated(Set.of([copy "src/a.c"]))
+  path = each("run", "src/a.c")
   var first = sample.new_workspace(), second = sample.new_workspace()
   first.prepare(edit snapshot, 1, [])
   second.prepare(edit snapshot, 2, [])
-  expect not io.is_same_file("scratch/run-1/shop/run", "scratch/run-2/shop/run")
-
-  made = stamps.read_existing(snapshot.scratch, "run-1/shop/run")
+  made = stamps.read_existing(snapshot.scratch, "run-1/shop/{path}")
+  expect made.links == 1
   _ = first.clean(snapshot)
   expect first.find_damage(snapshot).is_empty() and first.find_silent_damage(snapshot).is_empty()
   stamps.wait_for_tick(snapshot.scratch)
   first.prepare(edit snapshot, 3, [])
-  expect stamps.read(snapshot.scratch, "run-3/shop/run") == made
+  expect stamps.read(snapshot.scratch, "run-3/shop/{path}") == made
 }
 
 test "a write to a kept copy is found by reading it, even after a mutant has taken its place" {
@@ -185,12 +186,14 @@ test "a folder's owner, group and attributes don't outlast a run, and aren't a l
   expect snapshot.find_damage().is_empty()
 }
 
-test "folders that a run only wrote in are used again" {
+test "a workspace that a run only wrote in, or took an empty folder from, is used again" {
   var snapshot = sample.take_snapshot(), workspace = sample.new_workspace()
   workspace.prepare(edit snapshot, 1, [])
   linked = stamps.read_existing(snapshot.scratch, "snapshot/src/a.c")
   snapshot.scratch.save("run-1/shop/src/a.o", "built")
+  snapshot.scratch.remove("run-1/shop/empty")
   _ = workspace.clean(snapshot)
+  expect workspace.is_linked
   stamps.wait_for_tick(snapshot.scratch)
   workspace.prepare(edit snapshot, 2, [])
   expect stamps.read(snapshot.scratch, "run-2/shop/src/a.c") == linked

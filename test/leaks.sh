@@ -14,6 +14,14 @@ expect_shop_verdicts
 expect_text out 'leak price was written to'
 expect_text out '  by the tests of the unaltered project'
 
+# A file that has mutants isn't linked, but its copy is used again, so it's watched as well.
+echo "$five" > shop/five.sh
+linkmut 1 shop -j 2 -- sh -c "$(shop_test '[ "$(wc -l < five.sh)" = 1 ] || exit 1; is_cheap 10 && echo >> five.sh')"
+expect_text out '5 mutants: 2 caught, 3 missed'
+expect_text out 'leak five.sh was written to'
+expect_text out '  by the tests of rules.sh:1:21: `-lt` to `-le`'
+rm shop/five.sh
+
 # leak_while_others_read HARM REPAIR CHECK: the last mutant does HARM and then REPAIR. The other
 # three fail if CHECK does in between, and so would seem to be caught. None ends before the REPAIR.
 leak_while_others_read() {
