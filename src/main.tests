@@ -647,13 +647,23 @@ fn is_newer(path: Path, other: Path) -> Bool {
   metadata.modified > other_metadata.modified
 }
 
+// The runs under way share one core, so each step of the work takes longer the more there are.
+fn work(steps: Int, step_time: Duration) {
+  io.save("busy", "")
+  scratch = io.Folder.open_to_read("../..")
+  for _ in 0..steps {
+    _ = tasks.sleep(1ms)  // The runs that start together have all begun by now.
+    _ = tasks.sleep(step_time * scratch.list_names().count(home => scratch.exists("{home}/p/busy")))
+  }
+}
+
 // As make does, this builds only what's newer than the last build.
 fn build_and_test() -> Bool {
   var outcome = Outcome.passes
   for index, module in json.decode<List<Module>>(io.read_text("plan")) {
     path: Path = "./{index}.py"
     if not is_newer(path, "stamp") { continue }
-    _ = tasks.sleep(module.build_minutes * 1m)
+    work(module.build_minutes, 1m)
     if not module.can_build { return false }
     if io.read_text(path) == "False" { outcome = module.outcome else panic("it has a mutant") }
   }
@@ -666,7 +676,7 @@ fn make_check(_name: Str) -> u8 {
   if build_and_test() catch e { panic("no workspace: {e}") } { 0 } else { 1 }
 }
 
-test "however long a rebuild takes, and even if it fails, it decides no verdict" (
+test "however long a rebuild takes, alone or not, and even if it fails, it decides no verdict" (
   modules: Modules,
   jobs: FewJobs,
   allowed_minutes: Minutes?,
@@ -711,6 +721,40 @@ test "however long a rebuild takes, and even if it fails, it decides no verdict"
 
       caught = modules.count(module => module.outcome == :fails_test)
       expect ended.stdout.contains(": {caught} caught,")
+    },
+  )
+}
+
+// No clean run shows what this rebuild costs, since it goes by contents and not by dates.
+fn build_if_altered() -> Bool {
+  index = io.read_text("code.py").lines().find("False") else return true
+  work(3, 500ms)
+  outcome = json.decode<List<Behavior>>(io.read_text("plan"))[index].outcome
+  if outcome is :hangs { _ = tasks.sleep(24h) }
+  outcome is :passes
+}
+
+fn content_check(_name: Str) -> u8 {
+  if build_if_altered() catch e { panic("no workspace: {e}") } { 0 } else { 1 }
+}
+
+test "with either kind of timeout, the report is the same for any number of jobs" (
+  outcomes: Outcomes,
+  is_timeout_given: Bool,
+) with scenarios {
+  scenarios.run(
+    main,
+    autostart: false,
+    settings: ["TMPDIR=/tmp"],
+    other_programs: content_check,
+    () => {
+      scenarios.write_file("p/code.py", "True\n".repeat(outcomes.size))
+      scenarios.write_file("p/plan", plan_without_mischief(outcomes))
+      options = if is_timeout_given { "--timeout 2" } else { "" }
+      alone = run_command("p -j 1 {options} -- make")
+      crowded = run_command("p -j 3 {options} -- make")
+      expect alone.stdout.contains(" {outcomes.count(outcome => outcome is :hangs)} timed out")
+      expect crowded.stdout == alone.stdout and crowded.exit_code == alone.exit_code
     },
   )
 }
