@@ -1,7 +1,7 @@
 # Notes
 
 ## Open question
-- What should happen if `--timeout` is too short for the rebuild that a mutant's new date sets off? The ticket lets the timeout be shorter than the one that linkmut works out, but rule 7 forbids calling that mutant a timeout. Rule 7 is kept: the timeout stays as given, and the session ends with exit code 3, no report, and the advice to try a larger `--timeout`. The other choice is to report those timeouts, which could hide misses behind exit code 0.
+- Should a timeout be repeated alone even without `--timeout`? The ticket's fault names that option, but its rule, now in rule 7, doesn't. A build that goes by contents breaks the rule with a worked-out timeout too, so it's repeated either way. The price is that with several jobs, each mutant that really loops takes one more timeout, while nothing else runs.
 
 ## Rules that must always hold
 1. My own project is never touched.
@@ -12,7 +12,7 @@
 6. A workspace differs from the snapshot by one small change, by the paths that lead to it in place of the project, and by nothing that an earlier run left. There are two exceptions:
    - What a link leads to outside the project is shared and unwatched, like a database.
    - A folder's `chattr` flags, and a new value of an attribute that it was made with, can reach the next run.
-7. A mutant isn't called a timeout, or caught, just because its file's new date set off a rebuild. The exception is a build step that only one file's new date sets off, and not the new dates of all the files that have mutants.
+7. A mutant isn't called a timeout, or caught, just because its file's new date set off a rebuild. The exception is a build step that only one file's new date sets off, and not the new dates of all the files that have mutants. Nor is it called a timeout just because its file had to be rebuilt while other runs were under way.
 8. Tests that follow my project's path, where it stands whole in an argument, a variable or one of its text files, reach their own workspace, and never my project or another run's workspace.
 9. A GLOB that matches nothing never passes unremarked, and one that matches something is never complained of.
 10. A warning never changes the report or the exit code.
@@ -25,7 +25,8 @@
 ## Other rules
 - A timeout is neither caught nor missed, and doesn't change the exit code. Running out of CPU time is a timeout, but a loop that fails first on the memory or file-size limit is caught.
 - The first clean run keeps the project's dates, and so does the last, except as the next line says. In a mutant's run, only the altered file looks new.
-- If a side-by-side clean run took longer than `--timeout`, and some mutants timed out, there's a last clean run for each of their files, in place of the usual one. Only that file looks new in it.
+- If a side-by-side clean run took longer than `--timeout`, and some mutants timed out, there's a last clean run for each of their files, one at a time, in place of the usual one. Only that file looks new in it.
+- Timeouts are repeated alone only once those clean runs have passed, and not with `--jobs 1` or just one mutant. One more clean run follows them, with the project's dates.
 - If the unaltered tests don't fit in `--timeout`, that's found only after the mutants, and the error advises a larger one.
 - In the side-by-side clean runs, the new dates are a microsecond apart, in the reverse of the files' old order. So a source that's generated from another looks out of date.
 - Removing, replacing or linking to a linked file counts as a leak, since it can't be told from a change that was undone.

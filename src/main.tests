@@ -202,6 +202,41 @@ test "any other timeout is refused, and so is one with a factor" with scenarios 
   })
 }
 
+// The mutant's first run never ends, and its second spoils a database outside the project.
+fn spoil_on_second_try() -> Bool {
+  if not io.read_text("code.py").starts_with("False") { return not io.exists("/here/spoiled") }
+  io.save(if io.exists("/here/tried") { "/here/spoiled" } else { "/here/tried" }, "")
+  if not io.exists("/here/spoiled") { _ = tasks.sleep(24h) }
+  false
+}
+
+fn database_tests(_name: Str) -> u8 {
+  if spoil_on_second_try() catch e { panic("no workspace: {e}") } { 0 } else { 1 }
+}
+
+test "a timeout is repeated only if it had company, and then a clean run still comes last"
+    with scenarios {
+  files: List<(Str, [u8])> = [("p/code.py", "True\nTrue\n")]
+  scenarios.run(
+    main,
+    autostart: false,
+    settings: ["TMPDIR=/tmp"],
+    files: files,
+    other_programs: database_tests,
+    () => {
+      jobs = each(1, 2)
+      ended = run_command("p -j {jobs} -- check")
+      if jobs == 1 {
+        expect ended.stdout.ends_with(": 0 caught, 1 missed, 1 timed out\n")
+      } else {
+        expect ended.exit_code == 3 and ended.stdout == ""
+        expect ended.stderr.contains("\nrepeating 1 timeout, one at a time\n")
+        expect ended.stderr.contains("They passed at first")
+      }
+    },
+  )
+}
+
 // The first run fills a cache outside the project. A mutant's takes as long as its line says.
 fn cached_tests(_name: Str) -> u8 {
   wait_as_planned() catch e { panic("no workspace: {e}") }

@@ -20,7 +20,7 @@ pub data Setup {
   scratch_path: Text,        // absolute
   file_system: FileSystem?,  // the scratch folder's
   launcher: Launcher,
-  max_running: Int,
+  has_parallel_runs: Bool,  // in any round
 }
 
 fn Setup.can_hide_writes(self) -> Bool { @file_system?.can_hide_writes() else false }
@@ -61,9 +61,10 @@ spec fn are_all_kept(schedule: Schedule) -> Bool {
   }
 }
 
-// Returns a run for each job. The runs' output is kept only if they have no timeout, since a mutant
-// may print forever. No process is left running, whether or not this fails.
-pub fn Runner.run_all(edit self, jobs: [Job], timeout: Duration?) -> List<Run> {
+// Returns a run for each job, with up to `at_once` under way. The runs' output is kept only if they
+// have no timeout, since a mutant may print forever. No process is left running, whether or not
+// this fails.
+pub fn Runner.run_all(edit self, jobs: [Job], timeout: Duration?, at_once: Int) -> List<Run> {
   claim if succeeds {
     result.size == jobs.size and every job, run in result { was_kept(job, run) }
   }
@@ -81,10 +82,11 @@ pub fn Runner.run_all(edit self, jobs: [Job], timeout: Duration?) -> List<Run> {
   // The tests are started in one place, for these jobs and under this timeout.
   claim never uses Launcher.start except [Runner.start_waiting]
   claim before Runner.start_waiting(_, _, given, _) { given == jobs }
+  claim before Schedule.new(_, max_running) { max_running == at_once }
   claim before Launcher.start(_, _, limit) { limit == timeout }
   claim before Children<Size>.add(_, _, _, limit, _) { limit == (timeout else forever) }
 
-  @run_until_intact(jobs, timeout) catch e {
+  @run_until_intact(jobs, timeout, at_once) catch e {
     @stop_tests()
     fail e
   }
@@ -100,7 +102,7 @@ fn Runner.stop_tests(edit self) {
 }
 
 // Silent damage can't be dated, so any of the runs may have overlapped it.
-fn Runner.run_until_intact(edit self, jobs: [Job], timeout: Duration?) -> List<Run> {
+fn Runner.run_until_intact(edit self, jobs: [Job], timeout: Duration?, at_once: Int) -> List<Run> {
   claim if succeeds {
     last Snapshot.find_silent_damage returned damaged and damaged.is_empty()
   }
@@ -108,11 +110,11 @@ fn Runner.run_until_intact(edit self, jobs: [Job], timeout: Duration?) -> List<R
   // The runs are those of the last try, and the bytes were compared after it.
   claim if succeeds { last Runner.run_each returned runs and result == runs }
   claim if succeeds {
-    after Runner.run_each(_, _, _) returned _ { Snapshot.find_silent_damage returned _ }
+    after Runner.run_each(_, _, _, _) returned _ { Snapshot.find_silent_damage returned _ }
   }
 
   loop {
-    runs = @run_each(jobs, timeout)
+    runs = @run_each(jobs, timeout, at_once)
     var damaged = @snapshot.find_silent_damage()
 
     // Each workspace has its own kept copies, which is too much to read where there's no need.
@@ -132,7 +134,7 @@ const progress_interval = 10s
 // A look at the kernel's list of locks takes several milliseconds, which is too long for every run.
 const lock_interval = 250ms
 
-fn Runner.run_each(edit self, jobs: [Job], timeout: Duration?) -> List<Run> {
+fn Runner.run_each(edit self, jobs: [Job], timeout: Duration?, at_once: Int) -> List<Run> {
   claim if succeeds {
     result.size == jobs.size and every job, run in result { was_kept(job, run) }
   }
@@ -144,8 +146,8 @@ fn Runner.run_each(edit self, jobs: [Job], timeout: Duration?) -> List<Run> {
       and is_ending(outcome.status, run.ending)
   }
 
-  var schedule = Schedule(jobs.size, @setup.max_running), last_progress = Clock.monotonic()
-  can_share_locks = @setup.max_running > 1 and @setup.file_system is not none
+  var schedule = Schedule(jobs.size, at_once), last_progress = Clock.monotonic()
+  can_share_locks = @setup.has_parallel_runs and @setup.file_system is not none
   var next_look = Clock.monotonic() + if can_share_locks { lock_interval } else { forever }
   loop {
     invariant schedule.states.size == jobs.size and are_all_kept(schedule)
