@@ -10,25 +10,31 @@ pub table Language | has_comments_of_c: Bool | has_single_quoted_strings: Bool
   go         | true  | false | false
   java       | true  | false | true
   kotlin     | true  | false | true
+  swift      | true  | false | true
   rust       | true  | false | true
   cpp        | true  | false | true
   javascript | true  | true  | false
   typescript | true  | true  | true
+  jsx        | true  | true  | true
   python     | false | true  | false
   ruby       | false | true  | false
   shell      | false | true  | false
   other      | false | true  | true
 }
 
+pub fn Language.is_javascript(self) -> Bool { self is :javascript | :typescript | :jsx }
+
 table language_of_extension(extension: Str) -> Language {
   "c"                                    => :c
   "go"                                   => :go
   "java" or "cs"                         => :java
-  "kt" or "swift"                        => :kotlin
+  "kt"                                   => :kotlin
+  "swift"                                => :swift
   "rs"                                   => :rust
   "h" or "cc" or "cpp" or "cxx" or "hpp" => :cpp
   "js" or "mjs" or "cjs"                 => :javascript
-  "ts" or "tsx" or "jsx"                 => :typescript
+  "ts"                                   => :typescript
+  "jsx" or "tsx"                         => :jsx
   "py"                                   => :python
   "rb"                                   => :ruby
   "sh" or "bash"                         => :shell

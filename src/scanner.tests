@@ -33,6 +33,28 @@ test "a regular expression is left out, and a division isn't" {
   expect scan("x = /a+b/.test(s) / 2 / n", :javascript) == "x = .test s / 2 / n"
 }
 
+test "a slash after a postfix operator divides, and one after a prefix doesn't" {
+  expect scan("i++ / 2 / n! / 3 / m; !/'/.test('a')", :typescript)
+    == "i ++ / 2 / n ! / 3 / m ! .test"
+}
+
+test "a percent sign that takes a remainder begins no literal" {
+  expect scan("a % (b) + c%w[d] + f(e) %(g) + h %i.j; k %= l", :ruby)
+    == "a % b + c % w d + f e % g + h % i.j k %= l"
+  expect scan("'%d' %[a]; b(:%); c %w[d]\n%w[e]", :ruby) == "% a b % c"
+}
+
+test "in JSX, a comment that touches a word has to end on its line" {
+  expect scan("a/* b */ c;/* d\ne */ f/* g\nh */*", :jsx) == "a c f /* g h */*"
+  expect scan("a/* b\nc */ d", each(:javascript, :typescript, :c)) == "a d"
+}
+
+test "the code in a shell's unquoted expansion is still code" {
+  found = tokens("$\{a:-$((b + 1))} # c", :shell)
+  expect found.map(token => token.is_shell_word) == [true, true, true, false, false, false]
+  expect tokens("$\{a[((b++))]}", :shell).last()?.is_shell_word == false
+}
+
 test "a here-document is left out" {
   expect scan("cat <<- 'END' | wc\nit's true\n\tEND\nls", :shell) == "cat - | wc ls"
   expect scan("cat <<< word\nls", :shell) == "cat <<< word ls"
@@ -63,6 +85,9 @@ table Piece | text: Str {
   raw       | "r"
   capital   | "R"
   at        | "@"
+  percent   | "%"
+  bracket   | "["
+  expansion | "$\{"
   word      | "é"
   space     | " "
   newline   | "\n"
@@ -82,4 +107,12 @@ test "the tokens of any text are in order, and inside it" (
 
 test "strings may be nested to any depth, and left open" {
   expect scan("a " + `"$(`.repeat(100_000), :shell) == "a"
+  (language, opening) = each(
+    (Language.shell, `"${a:-`),
+    (Language.kotlin, `"${`),
+    (Language.swift, `"\(`),
+    (Language.ruby, `%(#{`),
+  )
+
+  expect scan("a " + opening.repeat(100_000), language) == "a"
 }
