@@ -21,6 +21,7 @@ import ./snapshot
 import ./selection { Glob, Patterns, Selection }
 import ./session { Jobs, Plan }
 import ./verdicts { CleanRunFailed }
+import ./workspace
 
 // The project is never changed by this program, even if it's in the temporary folder. Only a folder
 // that it has just made is opened for editing or removed, and all other changes go through that.
@@ -52,6 +53,11 @@ claim never uses files except [
 // A run is kept only if the look at the snapshot that follows it finds no damage.
 claim before schedule.Schedule.accept(_, _, _) inside runner.Runner.finish {
   last snapshot.Snapshot.find_damage returned damaged and damaged.is_empty()
+}
+
+// So does the look at the copies that its workspace keeps.
+claim before schedule.Schedule.accept(_, _, _) inside runner.Runner.finish {
+  last workspace.Workspace.find_damage returned damaged and damaged.is_empty()
 }
 
 // No repair came in between, which would have hidden the damage.
