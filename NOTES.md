@@ -1,29 +1,23 @@
 # Notes
 
-## Open question
-- Should a timeout be repeated alone even without `--timeout`? The ticket's fault names that option, but its rule, now in rule 7, doesn't. A build that goes by contents breaks the rule with a worked-out timeout too, so it's repeated either way. The price is that with several jobs, each mutant that really loops takes one more timeout, while nothing else runs.
-
 ## Rules that must always hold
-1. My own project is never touched.
-2. A mutant counts as caught only if the unaltered project passes, and the tests failed among clean files. Clean means as rule 6 says, with its two exceptions.
-3. A run that overlapped a leak is thrown out, and repeated after the repair. A change to what a link leads to outside the project isn't a leak.
-4. Every mutant gets exactly one verdict, and the report shows each change that the tests missed, unless `--accept` accepts it.
-5. An endless loop is reported as a timeout, and leaves no processes behind.
-6. A workspace differs from the snapshot by one small change, by the paths that lead to it in place of the project, and by nothing that an earlier run left. There are two exceptions:
-   - What a link leads to outside the project is shared and unwatched, like a database.
+1. My own project is never touched. Tests that follow its path, where it stands whole in an argument, a variable or one of its text files, reach their own workspace, and never my project or another run's workspace. Tests can still reach it by another spelling, or through a link to outside the project that leads back in.
+2. A mutant is called caught only if the unaltered project passes, and the tests failed among clean files, as rule 3 has them. These never decide a verdict:
+   - It isn't called caught because another run was executing one of my project's files, or because linkmut was preparing or clearing another workspace.
+   - It isn't called a timeout, or caught, just because its file's new date set off a rebuild. The exception is a build step that only one file's new date sets off, and not the new dates of all the files that have mutants.
+   - It isn't called a timeout just because its file had to be rebuilt while other runs were under way.
+3. A workspace differs from the snapshot by one small change, by the paths that lead to it in place of the project, and by nothing that another run did. A run that overlapped a leak is thrown out, and repeated after the repair. There are two exceptions, and neither is a leak:
+   - What a link leads to outside the project is shared and unwatched, like a database. So is a workspace's `../..`.
    - A folder's `chattr` flags, and a new value of an attribute that it was made with, can reach the next run.
-7. A mutant isn't called a timeout, or caught, just because its file's new date set off a rebuild. The exception is a build step that only one file's new date sets off, and not the new dates of all the files that have mutants. Nor is it called a timeout just because its file had to be rebuilt while other runs were under way.
-8. Tests that follow my project's path, where it stands whole in an argument, a variable or one of its text files, reach their own workspace, and never my project or another run's workspace.
-9. A GLOB that matches nothing never passes unremarked, and one that matches something is never complained of.
-10. A warning never changes the report or the exit code.
-11. A miss is accepted only by an entry that fits it, and no entry accepts two. Every other miss is shown, and gives exit code 1.
-12. Moving lines within a file, or re-indenting them with spaces and tabs, never, by itself, brings an accepted miss back. The exception is a deeply indented line that moves to or from a byte order mark. Among identical lines, it can change which are accepted, but not how many.
-13. In a retest's report, every entry has had all its chosen mutants tested, or is named as untested.
-14. With `--timeout`, a slow first clean run never, by itself, lengthens the timeout or ends the session.
-15. A mutant is never called caught because another run was executing one of my project's files, or because linkmut was preparing or clearing another workspace.
+4. Every mutant gets exactly one verdict. Each miss is shown and gives exit code 1, unless an `--accept` entry that fits it accepts it, and no entry accepts two.
+5. An endless loop leaves no processes behind, and is reported as a timeout. But it's called caught if it fails first on the memory or file-size limit, or on a hard limit on CPU time that linkmut inherited.
+6. With `--timeout`, a slow first clean run never, by itself, lengthens the timeout or ends the session.
+7. A GLOB that matches nothing never passes unremarked, and one that matches something is never complained of.
+8. A warning never changes the report or the exit code.
+9. Moving lines within a file, or re-indenting them with spaces and tabs, never, by itself, brings an accepted miss back. The exception is a deeply indented line that moves to or from a byte order mark. Among identical lines, it can change which are accepted, but not how many.
+10. In a retest's report, every entry has had all its chosen mutants tested, or is named as untested.
 
 ## Other rules
-- A timeout is neither caught nor missed, and doesn't change the exit code. Running out of CPU time is a timeout, but a loop that fails first on the memory or file-size limit is caught.
 - The first clean run keeps the project's dates, and so does the last, except as the next line says. In a mutant's run, only the altered file looks new.
 - If a side-by-side clean run took longer than `--timeout`, and some mutants timed out, there's a last clean run for each of their files, one at a time, in place of the usual one. Only that file looks new in it.
 - Timeouts are repeated alone only once those clean runs have passed, and not with `--jobs 1` or just one mutant. One more clean run follows them, with the project's dates.
@@ -31,22 +25,19 @@
 - In the side-by-side clean runs, the new dates are a microsecond apart, in the reverse of the files' old order. So a source that's generated from another looks out of date.
 - Removing, replacing or linking to a linked file counts as a leak, since it can't be told from a change that was undone.
 - A program is any file with an execute bit. A change to a workspace's kept copy of a program, or of a file that has mutants, counts as a leak, as it would for a link, but a lock on it doesn't. It's found when that workspace's own run ends.
-- An exclusive lock on a linked file counts as a leak, except with `--jobs 1`. It throws out the round's finished runs too, and isn't traced to one of them.
-- If TMPDIR is on tmpfs, a leak throws out the round's finished runs too. A write through a memory mapping leaves no stamp there, and the repair could erase one.
+- Only an exclusive lock counts as a leak, and not with `--jobs 1`. It isn't traced to one run.
 - A test that damages the snapshot of a file that already has real copies ends the session, with exit code 2. So does a command that can't be started.
 - The tests have no input. They can still write to /dev/tty, but a run that reads from it or changes its modes is stopped, and counts as failed. Their TMPDIR is private to the run, and they don't inherit variables whose names begin with STET_.
-- The first two rounds of clean runs have no timeout. If one fails, the last 4,000 bytes of its output are shown. That output goes to a file, so `--file-size` limits it too. All other output is discarded.
+- If a clean run before the mutants fails, the last 4,000 bytes of its output are shown. That output goes to a file, so `--file-size` limits it too. All other output is discarded.
 - Processes that a run leaves behind are killed at once, and don't change its verdict.
-- Exit code 152 is how a shell reports the CPU limit, so it counts as a timeout.
 - No resource limit is raised above the one that linkmut was started with.
 - A workspace's folder has the project's name, at a new path for each run. That's never just as long as the project's, so a cache that goes by a file's date and size sees that a path in it has changed.
 - Copies keep their modes and modification times, except that their owner can always read them, set-id and sticky bits are dropped, and a time in the future becomes the snapshot's. Sockets, pipes and devices are left out, and hard links within the project become separate files.
 - If a run changes a folder's owner or group, or adds or removes one of its extended attributes or ACLs, that workspace is made anew. It isn't a leak. But linking changes a file's ctime in every workspace, so no more runs start until those under way have ended. They wait too if a run has moved a folder of linked files out of its workspace.
 - A link that leaves the project still leads to the same place. A link to a folder above the project is refused.
-- A path stands whole if it's between separators, which are a space, a tab, a newline and any of ``:=,;'"`()[]<>|&``. A slash or `}` may follow it. Slashes may come first. It also counts right after any `@` or `{`, and right after an option. That's a dash and any number of letters, as in `-isystem` and `${NAME:-`, after a separator or `{`. After a separator, it may also be a dash and any one byte. In a file, it also counts right after `#!`, and before a carriage return.
+- A path stands whole if it's between separators, which are a space, a tab, a newline and any of ``:=,;'"`()[]<>|&``. A slash or `}` may follow it. Slashes may come first. It also counts right after any `@` or `{`, and right after an option. That's a dash and any number of letters, as in `-isystem` and `${NAME:-`, after a separator or `{`. After a separator, it may also be a dash and any one byte. In a file, it also counts right after `#!`, and before a carriage return. A path to an excluded file is pointed at the workspace too, where it's missing.
 - A file with the project's path keeps its other bytes, its mode and its date. A test's change to it reaches no other run, and isn't a leak.
 - A mutant is made from my own file, and then the paths in it are pointed at the workspace. So a path that the mutant itself breaks stays as the mutant has it. `--list` and the report give my own file's lines, columns and text.
-- A path to an excluded file is pointed at the workspace too, where it's missing.
 - Files with a NUL byte and symbolic links are never mutated. By default, nor is a file that the command's first two words name.
 - A GLOB has to match something below the project's top. What's inside an excluded folder never counts, and for `--mutate` and `--skip`, nothing that's excluded does. A file that's skipped or has no mutants counts, and a socket, pipe or device doesn't.
 - A GLOB is judged as a whole, so `{src,lbi}` has matched if either does. One that's given twice is named twice.
