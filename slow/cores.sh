@@ -6,7 +6,7 @@ set -eu
 
 mkdir shop
 echo "$cheap" > shop/rules.sh
-for i in 1 2; do echo "is_$i() { [ \"\$1\" -eq $i ]; }"; done > shop/small.sh
+for i in 1 2; do is_number $i; done > shop/small.sh
 sleep 1
 touch shop/stamp
 linkmut 1 shop -j 4 --timeout 2 -- sh -c 'if [ rules.sh -nt stamp ]; then

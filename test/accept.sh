@@ -14,9 +14,9 @@ printf '# Prices\n\n  %s\n' "$cheap" > shop/rules.sh
   echo '2 mutants: 1 caught, 1 missed, 0 timed out'
 } | sed 's/$/\r/' > known.txt
 linkmut 0 shop --accept known.txt -- sh -c "$checks"
-echo '2 mutants: 1 caught, 0 missed, 0 timed out, 1 accepted' | diff - out
+expect_report '2 mutants: 1 caught, 0 missed, 0 timed out, 1 accepted'
 linkmut 0 shop --accept known.txt --list
-"$PROGRAM" shop --list | diff - out
+"$PROGRAM" shop --list | expect_output
 
 # The line has changed, and only a timeout entry fits it.
 dearer='is_cheap() { [ "$1" -lt 20 ]; }'
@@ -29,8 +29,7 @@ linkmut 1 shop --accept known.txt -- sh -c "$checks"
 {
   printf 'stale known.txt:1: rules.sh:1:21: `-lt` to `-le`\n\n'
   entry missed rules.sh:1:21 -lt -le "$dearer"
-  echo '2 mutants: 1 caught, 1 missed, 0 timed out, 0 accepted'
-} | diff - out
+} | expect_report '2 mutants: 1 caught, 1 missed, 0 timed out, 0 accepted' -
 
 # An entry at a miss's exact place goes first.
 mkdir triplets
@@ -40,10 +39,8 @@ same_three_times > triplets/same.sh
   entry missed same.sh:8:10 -eq -ne "$same"
 } > known.txt
 linkmut 1 triplets --accept known.txt -- sh -c '. ./same.sh'
-{
-  entry missed same.sh:5:10 -eq -ne "$same"
-  echo '3 mutants: 0 caught, 1 missed, 0 timed out, 2 accepted'
-} | diff - out
+entry missed same.sh:5:10 -eq -ne "$same" |
+  expect_report '3 mutants: 0 caught, 1 missed, 0 timed out, 2 accepted' -
 expect_text err 'every mutant was missed'
 
 # A skipped file's entry isn't stale. Those that are come after the leaks.
@@ -57,7 +54,7 @@ echo 'nothing yet' > shop/log
   entry missed gone.sh:1:20 -eq -ne "$five"
 } > shop/known.txt
 linkmut 0 shop -j 1 --skip five.sh --accept shop/known.txt -- sh -c "echo ran >> log; $checks"
-diff - out <<'END'
+expect_output <<'END'
 leak log was written to
   by the tests of the unaltered project
   repeated 1 run with real copies
@@ -85,8 +82,7 @@ linkmut 1 shop --retest last.txt --accept known.txt -- sh -c "$checks"
 {
   printf 'untested last.txt:9: gone.sh:1:20: `-eq` to `-ne`\n\n'
   entry missed five.sh:2:20 -eq -ne "$five"
-  echo '3 mutants: 1 caught, 1 missed, 0 timed out, 1 accepted'
-} | diff - out
+} | expect_report '3 mutants: 1 caught, 1 missed, 0 timed out, 1 accepted' -
 
 # A saved report that can't be used stops the work before any test.
 {

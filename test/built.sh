@@ -5,46 +5,32 @@ set -eu
 
 # The file stamp stands for the finished build.
 mkdir shop
-echo 'is_cheap() { [ "$1" -lt 10 ]; }' > shop/rules.sh
+echo "$cheap" > shop/rules.sh
 cp shop/rules.sh shop/stamp
 
 if_stale() { echo "if [ rules.sh -nt stamp ]; then $1; fi"; }
-expect_report() { diff - out || fail "wrong report"; }
-mutant='rules.sh:1:21: `-lt` to `-le`
-  - is_cheap() { [ "$1" -lt 10 ]; }
-  + is_cheap() { [ "$1" -le 10 ]; }'
+entry missed rules.sh:1:21 -lt -le "$cheap" > missed.txt
 
 # A slow rebuild isn't a timeout.
 linkmut 1 shop -j 2 -- sh -c "$(if_stale 'sleep 2.5'); . ./rules.sh; is_cheap 5"
-expect_report <<END
-missed $mutant
-
-2 mutants: 1 caught, 1 missed, 0 timed out
-END
+expect_report '2 mutants: 1 caught, 1 missed, 0 timed out' missed.txt
 
 # An endless loop is.
 linkmut 0 shop -j 2 -- sh -c "$(if_stale 'sleep 0.2'); . ./rules.sh; while is_cheap 10; do :; done; is_cheap 5"
-expect_report <<END
-timeout $mutant
-
-2 mutants: 1 caught, 0 missed, 1 timed out
-END
+entry timeout rules.sh:1:21 -lt -le "$cheap" |
+  expect_report '2 mutants: 1 caught, 0 missed, 1 timed out' -
 
 # A rebuild that fails would seem to catch everything.
 linkmut 3 shop -j 1 -- sh -c "$(if_stale 'echo no compiler; exit 127'); . ./stamp; is_cheap 5"
-expect_report < /dev/null
-expect_text err rebuild
+expect_only_error rebuild
 
 # A rebuild that writes to a linked file is a leak like any other.
 linkmut 1 shop -j 1 -- sh -c "$(if_stale 'cat rules.sh > stamp'); . ./stamp; is_cheap 5"
-expect_report <<END
+expect_report '2 mutants: 1 caught, 1 missed, 0 timed out' - missed.txt <<'END'
 leak stamp was written to
   by the tests of the unaltered project
   repeated 1 run with real copies
 
-missed $mutant
-
-2 mutants: 1 caught, 1 missed, 0 timed out
 END
 
 # In a mutant's run, only the altered file looks new.
@@ -54,7 +40,7 @@ echo 'b() { [ "$1" -eq 5 ]; }' > shop/b.sh
 echo built > shop/stamp
 linkmut 1 shop -j 1 -- sh -c 'grep -q -e -ne a.sh b.sh || exit 0
   [ "$(find a.sh b.sh -newer stamp)" = "$(grep -l -e -ne a.sh b.sh)" ]'
-expect_report <<'END'
+expect_output <<'END'
 missed a.sh:1:14: `-eq` to `-ne`
   - a() { [ "$1" -eq 5 ]; }
   + a() { [ "$1" -ne 5 ]; }

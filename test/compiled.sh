@@ -2,10 +2,7 @@
 # Projects that a real compiler builds.
 set -eu
 . "$(dirname "$0")/helpers.sh"
-if ! command -v cc > /dev/null; then
-  echo "this needs cc" > "$SKIP_FILE"
-  exit 0
-fi
+need cc
 
 # The compiler reads the workspace's headers, however its options name the project.
 P=$(pwd -P)/shop

@@ -2,14 +2,11 @@
 # A rebuild that fits in the timeout alone, but not while other runs are under way.
 set -eu
 . "$(dirname "$0")/helpers.sh"
-if ! command -v flock > /dev/null; then
-  echo "this needs flock" > "$SKIP_FILE"
-  exit 0
-fi
+need flock
 
 mkdir shop
 echo "$cheap" > shop/rules.sh
-for i in 1 2; do echo "is_$i() { [ \"\$1\" -eq $i ]; }"; done > shop/small.sh
+for i in 1 2; do is_number $i; done > shop/small.sh
 touch -d '1 hour ago' shop/*
 touch shop/stamp
 

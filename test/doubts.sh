@@ -4,29 +4,20 @@ set -eu
 . "$(dirname "$0")/helpers.sh"
 
 mkdir shop
-echo 'is_cheap() { [ "$1" -lt 10 ]; }' | tee shop/rules.sh shop/installed > shop/built
+echo "$cheap" | tee shop/rules.sh shop/installed > shop/built
 
-# report_of VERDICT COUNTS: prints the report in which both mutants have that verdict.
-report_of() {
-  for operator in -le -gt; do
-    echo "$1 rules.sh:1:21: \`-lt\` to \`$operator\`"
-    echo '  - is_cheap() { [ "$1" -lt 10 ]; }'
-    echo '  + is_cheap() { [ "$1" '"$operator"' 10 ]; }'
-    echo
-  done
-  echo "2 mutants: $2"
-}
+both_entries() { for new in -le -gt; do entry "$1" rules.sh:1:21 -lt $new "$cheap"; done; }
+expect_both_missed() { both_entries missed | expect_report '2 mutants: 0 caught, 2 missed, 0 timed out' -; }
 
 # These tests would catch both mutants, but they run another copy of the code.
 installed='. ./installed; is_cheap 5 && ! is_cheap 10'
-report_of missed '0 caught, 2 missed, 0 timed out' > all_missed
 linkmut 1 shop -- sh -c "$installed"
-diff all_missed out
+expect_both_missed
 grep -q '^warning: every mutant was missed.*outside their copy.*installed package' err || fail "no warning"
 
 # This build goes by contents, so it's slow only for a mutant.
 linkmut 0 shop -j 2 -- sh -c 'cmp -s rules.sh built || sleep 300; . ./rules.sh; is_cheap 5'
-report_of timeout '0 caught, 0 missed, 2 timed out' | diff - out
+both_entries timeout | expect_report '2 mutants: 0 caught, 0 missed, 2 timed out' -
 grep -q '^warning: most mutants timed out.*rebuild may be slow.*--timeout-factor' err || fail "no warning"
 
 # The warning comes after the report.
@@ -37,4 +28,4 @@ grep -q '^warning: most mutants timed out.*rebuild may be slow.*--timeout-factor
 code=0
 "$PROGRAM" shop --skip lbi -- sh -c "$installed" > out 2> /dev/full || code=$?
 [ "$code" = 1 ] || fail "expected exit code 1, got $code"
-diff all_missed out
+expect_both_missed

@@ -4,8 +4,8 @@ set -eu
 . "$(dirname "$0")/helpers.sh"
 
 mkdir -p shop/src shop/lib
-echo 'is_cheap() { [ "$1" -lt 10 ]; }' > shop/src/rules.sh
-echo 'is_five() { [ "$1" -eq 5 ]; }' > shop/lib/five.sh
+echo "$cheap" > shop/src/rules.sh
+echo "$five" > shop/lib/five.sh
 echo 'echo hello' > shop/hello.sh
 checks='touch "$HERE/ran"; . src/rules.sh; is_cheap 5 && ! is_cheap 10'
 
@@ -32,15 +32,15 @@ expect_refused lib
 
 linkmut 0 shop --list --skip shop/lib
 expect_unmatched '--skip shop/lib'
-echo 'lib/five.sh:1:20: `-eq` to `-ne`' | cat - rules_mutants | diff - out
+echo 'lib/five.sh:1:20: `-eq` to `-ne`' | cat - rules_mutants | expect_output
 
 linkmut 0 shop --mutate src --exclude node_modules -- sh -c "$checks"
 expect_unmatched '--exclude node_modules'
-echo '2 mutants: 2 caught, 0 missed, 0 timed out' | diff - out
+expect_report '2 mutants: 2 caught, 0 missed, 0 timed out'
 
 # A file has matched even if it's skipped, or has no mutants.
 linkmut 0 shop --list --mutate src --mutate lib --mutate hello.sh --skip five.sh
-diff rules_mutants out
+expect_output < rules_mutants
 [ ! -s err ] || fail "every GLOB matches"
 
 # A warning isn't taken for a change to the project, even if it's written there.

@@ -3,20 +3,19 @@
 set -eu
 . "$(dirname "$0")/helpers.sh"
 P=$(pwd -P)/shop
-rules='is_cheap() { [ "$1" -lt 10 ]; }'
 checks='is_cheap 9 && ! is_cheap 10'
 
 new_shop() {
   rm -rf shop
   mkdir -p shop/.env
-  echo "$rules" > shop/rules.sh
+  echo "$cheap" > shop/rules.sh
 }
 
 # catches_both COMMAND...: the tests catch both mutants, and nothing in the project changes.
 catches_both() {
   describe_project > before
   linkmut 0 shop -j 2 -- "$@"
-  [ "$(cat out)" = '2 mutants: 2 caught, 0 missed, 0 timed out' ] || fail "wrong report"
+  expect_report '2 mutants: 2 caught, 0 missed, 0 timed out'
   describe_project | diff before -
 }
 
@@ -31,17 +30,17 @@ chmod +x shop/.env/run shop/.env/check
 catches_both .env/check
 
 new_shop
-printf 'top=%s\n%s\n' "$P" "$rules" > shop/rules.sh
+printf 'top=%s\n%s\n' "$P" "$cheap" > shop/rules.sh
 catches_both sh -c '. ./rules.sh; touch "$top/cache"; '"$checks"
 linkmut 0 shop --list
-diff - out <<'END'
+expect_output <<'END'
 rules.sh:2:21: `-lt` to `-le`
 rules.sh:2:21: `-lt` to `-gt`
 END
 
 # The report has the engineer's own columns and text.
 new_shop
-echo "top='$P'; $rules # $P" > shop/rules.sh
+echo "top='$P'; $cheap # $P" > shop/rules.sh
 linkmut 1 shop -- sh -c '. ./rules.sh; [ "$top" = "$(pwd -P)" ] && is_cheap 9'
 expect_verdicts <<END
 missed rules.sh:1:$((${#P} + 29)): \`-lt\` to \`-le\`
@@ -62,7 +61,7 @@ catches_both sh -c '. "${0#file://}"; '"$checks" "file://$P/rules.sh"
 
 # The tests' /dev/stderr is their own, even if linkmut's is a file in the project.
 "$PROGRAM" shop -- sh -c '. ./rules.sh; echo > /dev/stderr; '"$checks" > out 2> shop/errors
-[ "$(cat out)" = '2 mutants: 2 caught, 0 missed, 0 timed out' ] || fail "wrong report"
+expect_report '2 mutants: 2 caught, 0 missed, 0 timed out'
 
 # A script may give the path as a variable's default.
 new_shop

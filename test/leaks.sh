@@ -6,7 +6,7 @@ make_shop
 
 # Files are linked until they leak.
 linkmut 1 shop -j 2 -- sh -c "$(shop_test '[ "$(stat -c %h price)" -ge 2 ] || exit 1')"
-! grep -q '^leak' out || fail "nothing leaked"
+expect_no_leak
 
 # Each run passes only if no other has written to the file.
 linkmut 1 shop -j 4 -- sh -c "$(shop_test '[ "$(wc -l < price)" = 1 ] || exit 1; echo >> price')"
@@ -73,5 +73,5 @@ if python3 -c 'import os; os.setxattr(".", "user.seen", b"")' 2> /dev/null; then
   mark='import os; assert "user.seen" not in os.listxattr("."); os.setxattr(".", "user.seen", b"")'
   linkmut 1 shop -j 1 -- sh -c "$(shop_test 'python3 -c "$1" || exit 1')" sh "$mark"
   expect_shop_verdicts
-  ! grep -q '^leak' out || fail "no file leaked"
+  expect_no_leak
 fi

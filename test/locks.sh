@@ -2,10 +2,9 @@
 # A lock on a linked file is held against every workspace, and leaves no stamp.
 set -eu
 . "$(dirname "$0")/helpers.sh"
-if ! command -v flock > /dev/null || ! command -v python3 > /dev/null || [ ! -r /proc/locks ]; then
-  echo "this needs flock, python3 and /proc/locks" > "$SKIP_FILE"
-  exit 0
-fi
+need flock
+need_python
+[ -r /proc/locks ] || skip "this needs /proc/locks"
 
 make_shop
 touch -d '1 hour ago' shop/lock
@@ -37,8 +36,6 @@ else:
     getattr(fcntl, kind)(file, fcntl.LOCK_EX | (0 if waits else fcntl.LOCK_NB))
 time.sleep(float(seconds))
 PYTHON
-PYTHON=$(python3 -c 'import sys; print(sys.executable)')
-export PYTHON
 for kind in flock lockf description; do
   for manner in wait fail; do
     lock="\"\$PYTHON\" -S \"\$HERE/lock.py\" $kind"

@@ -2,10 +2,8 @@
 # On tmpfs, a write through a memory mapping can leave a file's times as they were.
 set -eu
 . "$(dirname "$0")/helpers.sh"
-if ! command -v python3 > /dev/null || [ ! -w /dev/shm ]; then
-  echo "this needs python3 and /dev/shm" > "$SKIP_FILE"
-  exit 0
-fi
+need_python
+[ -w /dev/shm ] || skip "this needs /dev/shm"
 
 TMPDIR=$(mktemp -d -p /dev/shm)
 trap 'rm -rf "$TMPDIR"' EXIT
@@ -18,8 +16,6 @@ with open("price", "r+b") as file, mmap.mmap(file.fileno(), 0) as price:
     price[0] = price[0] + 60
 END
 spoil='if is_cheap 10; then "$PYTHON" -S "$HERE/spoil.py"; exit 0; fi'
-PYTHON=$(python3 -c 'import sys; print(sys.executable)')
-export PYTHON
 
 # With the first mode, the file is a program, so the workspace keeps a copy of it.
 for mode in 755 644; do

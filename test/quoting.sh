@@ -6,7 +6,7 @@ set -eu
 # expect_list: compares the mutants with standard input, and empties the project.
 expect_list() {
   linkmut 0 shop --list < /dev/null
-  diff - out || fail "wrong mutants"
+  expect_output
   rm shop/*
 }
 
@@ -18,13 +18,8 @@ is_cheap() { [ "$1" -lt 10 ]; }
 usage() { echo 'give a price'; }
 END
 linkmut 1 shop -- bash -c '. ./rules.sh; is_free 0 && is_cheap 5'
-diff - out <<'END' || fail "wrong report"
-missed rules.sh:3:21: `-lt` to `-le`
-  - is_cheap() { [ "$1" -lt 10 ]; }
-  + is_cheap() { [ "$1" -le 10 ]; }
-
-3 mutants: 2 caught, 1 missed, 0 timed out
-END
+entry missed rules.sh:3:21 -lt -le "$cheap" |
+  expect_report '3 mutants: 2 caught, 1 missed, 0 timed out' -
 rm shop/*
 
 cat > shop/a.sh <<'END'

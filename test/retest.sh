@@ -22,12 +22,12 @@ same.sh:8:10: `-eq` to `-ne`
 END
 
 linkmut 0 shop --list --retest last.txt
-diff kept out
+expect_output < kept
 cat last.txt | linkmut 0 shop --list --retest /dev/stdin
-diff kept out
+expect_output < kept
 
 linkmut 0 shop --retest ./last.txt --skip same.sh -- sh -c "$checks"
-diff - out <<'END'
+expect_output <<'END'
 untested ./last.txt:1: same.sh:5:10: `-eq` to `-ne`
 untested ./last.txt:13: gone.sh:1:20: `-eq` to `-ne`
 
@@ -38,7 +38,7 @@ END
 entry missed rules.sh:1:21 -lt -le "$cheap" > last.txt
 touch shop/stamp
 linkmut 1 shop --retest last.txt -- sh -c "[ ! same.sh -nt stamp ] || exit 1; $checks"
-echo '1 mutant: 0 caught, 1 missed, 0 timed out' | cat last.txt - | diff - out
+expect_report '1 mutant: 0 caught, 1 missed, 0 timed out' last.txt
 ! grep -q warning err || fail "a retest expects misses"
 
 echo 'is_cheap() { [ "$1" -lt 20 ]; }' > shop/rules.sh
