@@ -14,12 +14,13 @@ import ./links
 import ./mutants
 import ./project
 import ./report
+import ./rounds { Jobs }
 import ./runner
 import ./saved { SavedEntry }
 import ./schedule
 import ./snapshot
 import ./selection { Glob, Patterns, Selection }
-import ./session { Jobs, Plan }
+import ./session { Plan }
 import ./verdicts { CleanRunFailed }
 import ./workspace
 
