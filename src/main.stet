@@ -56,7 +56,7 @@ claim before schedule.Schedule.accept(_, _, _) inside runner.Runner.finish {
   last snapshot.Snapshot.find_damage returned damaged and damaged.is_empty()
 }
 
-// So does the look at the copies that its workspace keeps.
+// So does the look at its workspace's lasting copies.
 claim before schedule.Schedule.accept(_, _, _) inside runner.Runner.finish {
   last workspace.Workspace.find_damage returned damaged and damaged.is_empty()
 }

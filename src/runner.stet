@@ -11,13 +11,12 @@ import ./mutants { Job, Source }
 import ./orphans { Orphans }
 import ./schedule { Schedule }
 import ./snapshot { Snapshot }
-import ./stamps { Damage }
+import ./stamps { Damage, add_damage }
 import ./verdicts { Ending, Run }
-import ./workspace { Workspace }
+import ./workspace { Layout, Workspace }
 
 pub data Setup {
-  project_name: Text,
-  scratch_path: Text,        // absolute
+  layout: Layout,
   file_system: FileSystem?,  // the scratch folder's
   launcher: Launcher,
   has_parallel_runs: Bool,  // in any round
@@ -51,6 +50,7 @@ pub fn Runner.new(
   Runner { setup, snapshot, sources, orphans: Orphans.adopt() }
 }
 
+// A run is kept if it isn't thrown out for a leak.
 spec fn was_kept(job: Int, run: Run) -> Bool {
   any Schedule.accept(_, kept_for, kept) returned _ { kept_for == job and kept == run }
 }
@@ -61,9 +61,9 @@ spec fn are_all_kept(schedule: Schedule) -> Bool {
   }
 }
 
-// Returns a run for each job, with up to `at_once` under way. The runs' output is kept only if they
-// have no timeout, since a mutant may print forever. No process is left running, whether or not
-// this fails.
+// Returns a run for each job, with up to `at_once` under way. The runs' output is saved only if
+// they have no timeout, since a mutant may print forever. No process is left running, whether or
+// not this fails.
 pub fn Runner.run_all(edit self, jobs: [Job], timeout: Duration?, at_once: Int) -> List<Run> {
   claim if succeeds {
     result.size == jobs.size and every job, run in result { was_kept(job, run) }
@@ -117,10 +117,10 @@ fn Runner.run_until_intact(edit self, jobs: [Job], timeout: Duration?, at_once: 
     runs = @run_each(jobs, timeout, at_once)
     var damaged = @snapshot.find_silent_damage()
 
-    // Each workspace has its own kept copies, which is too much to read where there's no need.
+    // Each workspace has its own lasting copies, which is too much to read where there's no need.
     if @setup.can_hide_writes() {
       for workspace in @idle {
-        for path in workspace.find_silent_damage(@snapshot) { damaged[path] = :written }
+        add_damage(edit damaged, workspace.find_silent_damage(@snapshot))
       }
     }
 
@@ -223,7 +223,7 @@ fn Runner.start_waiting(edit self, edit schedule: Schedule, jobs: [Job], timeout
       is_prepared(workspace.absolute(workspace.top()), jobs, started, @sources)
     }
 
-    var workspace = @idle.pop() else Workspace(@setup.project_name, @setup.scratch_path)
+    var workspace = @idle.pop() else Workspace(@setup.layout)
     @runs_started += 1
     workspace.prepare(edit @snapshot, @runs_started, jobs[job].new_files(@sources))
     ready.push((job, workspace))
@@ -244,7 +244,8 @@ fn Runner.start_waiting(edit self, edit schedule: Schedule, jobs: [Job], timeout
   }
 }
 
-// Keeps a run that has ended, unless anything has damaged the snapshot or its kept copies by now.
+// Keeps a run that has ended, unless anything has damaged the snapshot or its lasting copies by
+// now.
 fn Runner.finish(
   edit self,
   edit schedule: Schedule,
@@ -284,7 +285,7 @@ fn Runner.finish(
   // Cleaning comes first, because removing a link that the run moved counts as its damage.
   changed_copies = active.workspace.clean(@snapshot)
   var damaged = @snapshot.find_damage()
-  for path, damage in active.workspace.find_damage(@snapshot) { damaged[path] = damage }
+  add_damage(edit damaged, active.workspace.find_damage(@snapshot))
   @idle.push(active.workspace)
   if damaged.is_empty() {
     was_redated = jobs[job] is :redated(_)
@@ -320,7 +321,7 @@ fn Runner.repair(edit self, take damaged: Map<Text, Damage>, take suspects: List
   @stop_tests()
 
   // They may have done more.
-  for path, damage in @snapshot.find_damage() { damaged[path] = damage }
+  add_damage(edit damaged, @snapshot.find_damage())
 
   for _, active in @active { active.workspace.remove(@snapshot) }
   for workspace in @idle { workspace.remove(@snapshot) }

@@ -7,7 +7,7 @@ import ./project
 import ./redirect { ProjectPath }
 import ./selection { Patterns }
 import ./snapshot { Snapshot }
-import ./workspace { Workspace }
+import ./workspace { Layout, Workspace }
 
 // The disk enforces modes, as a real one does for anyone but root.
 pub fn disk() -> FakeDisk {
@@ -29,7 +29,13 @@ pub fn take_snapshot() -> Snapshot {
   Snapshot.create(top, ProjectPath("/here/shop"), project.list(top, Patterns([])), scratch)
 }
 
-pub fn new_workspace() -> Workspace { Workspace("shop", "/here/scratch") }
+pub fn new_workspace(with_mutants: [Text] = []) -> Workspace {
+  Workspace(Layout {
+    project_name: "shop",
+    scratch_path: "/here/scratch",
+    with_mutants: Set.of(with_mutants),
+  })
+}
 
 // Returns a line for each name below `path`, with its mode and what it holds.
 pub fn contents(path: Str) -> List<Text> {

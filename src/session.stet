@@ -15,6 +15,7 @@ import ./saved { SavedEntry }
 import ./selection { Patterns, Selection }
 import ./snapshot { Snapshot }
 import ./verdicts { TimeoutRule, Verdict }
+import ./workspace { Layout }
 
 pub data Plan {
   excluded: Patterns,
@@ -88,12 +89,12 @@ fn run_in(scratch_path: Path, top: io.Folder, real_top: Str, plan: Plan) -> Find
   }
 
   listed = project.list(top, plan.excluded)
-  var snapshot = take_snapshot(top, real_top, listed, scratch_path)
+  snapshot = take_snapshot(top, real_top, listed, scratch_path)
   sources = project.read_sources(snapshot.files(), snapshot.entries, plan.selection)
   found = mutants_to_test(sources, plan.retest)
-  snapshot.set_mutated(Set.of(found.map(mutant => sources[mutant.source].path)))
+  with_mutants = Set.of(found.map(mutant => sources[mutant.source].path))
 
-  var runner = Runner(setup_of(plan, real_top, scratch_path), snapshot, sources)
+  var runner = Runner(setup_of(plan, real_top, scratch_path, with_mutants), snapshot, sources)
   judged = rounds.judge_mutants(edit runner, found, plan.max_running, plan.timeout, () => {
     warn_if_changed(top, listed, plan.excluded)
   })
@@ -124,11 +125,11 @@ fn mutants_to_test(sources: [Source], retest: List<SavedEntry>?) -> List<Mutant>
   fail error.other("there's nothing to retest, since no entry fits a mutant of the chosen files")
 }
 
-fn setup_of(plan: Plan, real_top: Str, scratch_path: Path) -> Setup {
+fn setup_of(plan: Plan, real_top: Str, scratch_path: Path, take with_mutants: Set<Text>) -> Setup {
   real_scratch = io.real_path(scratch_path)
+  project_name = real_top.cut_last('/').1 else panic("a real path is absolute")
   Setup {
-    project_name: real_top.cut_last('/').1 else panic("a real path is absolute"),
-    scratch_path: real_scratch,
+    layout: Layout { project_name, scratch_path: real_scratch, with_mutants },
     file_system: FileSystem.of(real_scratch),
     launcher: Launcher(plan.command, plan.limits, real_top),
     has_parallel_runs: plan.max_running > 1,

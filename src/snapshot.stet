@@ -17,15 +17,13 @@ pub type Snapshot {
   pub readonly entries: List<Entry>,
   folders: Set<Text>,
   pub readonly project_path: ProjectPath,
-  // The text files that have the project's path in them. Each run gets its own version of these.
-  pub readonly redirected: Set<Text>,
-  // The files that have a mutant.
-  mutated: Set<Text> = Set(),
+  // The text files that have the project's path in them.
+  pub readonly with_project_path: Set<Text>,
   // What each file's stamp is, unless a test has touched it.
   expected: Map<Text, Stamp>,
   reserve_stamps: Map<Text, Stamp>,
-  // The files that have leaked. Each workspace gets a real copy of these.
-  pub readonly unshared: Set<Text> = Set(),
+  // The files that a test has damaged.
+  pub readonly leaked: Set<Text> = Set(),
 }
   // Every file has a stamp.
   claim every entry in @entries {
@@ -34,7 +32,7 @@ pub type Snapshot {
 
   // A file that has leaked is never shared again.
   claim every method {
-    every path in old @unshared { @unshared.has(path) }
+    every path in old @leaked { @leaked.has(path) }
   }
 
   // Short of a repair, nothing makes a write or a change of mode the expected state.
@@ -66,7 +64,7 @@ pub fn Snapshot.create(
     if entry.modified > now { entry.modified = now }
   }
 
-  var folders = Set<Text>(), redirected = Set<Text>(), reserve_stamps = Map<Text, Stamp>()
+  var folders = Set<Text>(), with_project_path = Set<Text>(), reserve_stamps = Map<Text, Stamp>()
   for entry in entries {
     if not tasks.yield_now() { fail top.error(entry.path, :canceled) }
     match entry.kind {
@@ -80,7 +78,7 @@ pub fn Snapshot.create(
         reserve_stamps[entry.path] = stamps.read_existing(scratch, in_reserve(entry.path))
         copy_from_reserve(scratch, entry)
         if project_path.is_in_text_file(scratch.open(in_reserve(entry.path))) {
-          redirected.add(entry.path)
+          with_project_path.add(entry.path)
         }
       }
       :link(_) => {}  // Each workspace makes its own.
@@ -92,7 +90,7 @@ pub fn Snapshot.create(
   }
 
   expected = read_stamps(scratch, entries)
-  Snapshot { scratch, entries, folders, project_path, redirected, expected, reserve_stamps }
+  Snapshot { scratch, entries, folders, project_path, with_project_path, expected, reserve_stamps }
 }
 
 fn copy_from_reserve(scratch: io.Folder, entry: Entry) {
@@ -116,25 +114,9 @@ pub fn Snapshot.files(self) -> io.Folder { @scratch.subfolder(in_snapshot("")) }
 
 pub fn Snapshot.has_folder(self, path: Str) -> Bool { @folders.has(path) }
 
-// Names the files that runs will have new versions of. This comes before any workspace is made.
-pub fn Snapshot.set_mutated(edit self, take paths: Set<Text>) { @mutated = paths }
-
-// How a workspace gets a file. A `kept` copy stays from run to run, and a `fresh` one doesn't.
-pub type Supply = linked | kept | fresh | redirected
-
-pub fn Snapshot.supply_of(self, entry: Entry) -> Supply {
-  if @redirected.has(entry.path) { return :redirected }
-  if @unshared.has(entry.path) { return :fresh }
-
-  // A program can't be rewritten while another run executes it. And swapping a link for a mutant
-  // would change the ctime of a file that other runs are reading.
-  is_program = entry.mode & 0o111 != 0
-  if is_program or @mutated.has(entry.path) { :kept } else { :linked }
-}
-
 // Whether a workspace's file at `path` is a link to the snapshot's, as it should be.
 pub fn Snapshot.shares(self, path: Str, found: system.Stat) -> Bool {
-  found.kind is :file and @expected.get(path)?.inode == found.inode and not @unshared.has(path)
+  found.kind is :file and @expected.get(path)?.inode == found.inode and not @leaked.has(path)
 }
 
 // Gives a workspace the file at `path`. `place` starts at the scratch folder.
@@ -144,7 +126,7 @@ pub fn Snapshot.link(edit self, path: Str, place: Str) {
     entry.kind is :file and entry.path == path and entry.mode & 0o111 == 0
   })
 
-  proved require not @unshared.has(path)
+  proved require not @leaked.has(path)
   claim before file_details.make_hard_link_in(_, from, _) { from == in_snapshot(path) }
 
   before = @read_stamp(path)
@@ -271,7 +253,7 @@ pub fn Snapshot.repair(edit self, damaged: Map<Text, Damage>) {
   claim if succeeds {
     every entry in @entries {
       if damaged.has(entry.path) {
-        @unshared.has(entry.path)
+        @leaked.has(entry.path)
           and any copy_from_reserve(_, restored) returned _ { restored == entry }
       }
     }
@@ -281,7 +263,7 @@ pub fn Snapshot.repair(edit self, damaged: Map<Text, Damage>) {
     if not damaged.has(entry.path) { continue }
     is_reserve_intact =
       stamps.read(@scratch, in_reserve(entry.path)) == @reserve_stamps.get(entry.path)
-    if not is_reserve_intact or not @unshared.add(entry.path) {
+    if not is_reserve_intact or not @leaked.add(entry.path) {
       fail error.other(
         "the tests reach outside their workspace, and damage the snapshot of {entry.path}"
       )

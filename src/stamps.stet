@@ -24,6 +24,11 @@ pub table Damage | description: Str {
   locked         | "was locked"
 }
 
+// Adds what another look has found. Where both have a file, that look's account stands.
+pub fn add_damage(edit damaged: Map<Text, Damage>, found: Map<Text, Damage>) {
+  for path, damage in found { damaged[path] = damage }
+}
+
 // Returns none if the file is gone.
 pub fn read(scratch: io.Folder, path: Str) -> Stamp? {
   // The stamp has the file's real ctime, which is what shows a change that was undone.

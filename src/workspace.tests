@@ -38,9 +38,8 @@ test "an altered file is in one workspace, for one run" {
 
 test "each workspace has its own copy of a program or a mutant's file, from run to run" {
   var snapshot = sample.take_snapshot()
-  snapshot.set_mutated(Set.of([copy "src/a.c"]))
   path = each("run", "src/a.c")
-  var first = sample.new_workspace(), second = sample.new_workspace()
+  var first = sample.new_workspace(["src/a.c"]), second = sample.new_workspace(["src/a.c"])
   first.prepare(edit snapshot, 1, [])
   second.prepare(edit snapshot, 2, [])
   made = stamps.read_existing(snapshot.scratch, "run-1/shop/{path}")
@@ -52,16 +51,17 @@ test "each workspace has its own copy of a program or a mutant's file, from run 
   expect stamps.read(snapshot.scratch, "run-3/shop/{path}") == made
 }
 
-test "a write to a kept copy is found by reading it, even after a mutant has taken its place" {
+test "a write to a lasting copy is found by reading it, even after a mutant has taken its place" {
   var snapshot = sample.take_snapshot(), workspace = sample.new_workspace()
   workspace.prepare(edit snapshot, 1, [])
   snapshot.scratch.open_to_write("run-1/shop/run").write_at(0, "X")
   _ = workspace.clean(snapshot)
-  expect workspace.find_silent_damage(snapshot) == ["run"]
+  written = Map.of_pairs([(copy "run", Damage.written)])
+  expect workspace.find_silent_damage(snapshot) == written
 
   workspace.prepare(edit snapshot, 2, [Source { path: "run", contents: "altered".bytes }])
   _ = workspace.clean(snapshot)
-  expect workspace.find_silent_damage(snapshot) == ["run"]
+  expect workspace.find_silent_damage(snapshot) == written
 }
 
 test "a file with the project's path is made anew for each run, with its mode and its date" {
@@ -153,7 +153,8 @@ test "when the disk fails, so does the workspace, rather than being left incompl
 
 test "a redirected file never has the size that it has in the project" {
   io.save("shop/where", "/here/shop")
-  var snapshot = sample.take_snapshot(), workspace = Workspace("s", "/".repeat(each(0..4)))
+  layout = Layout { project_name: "s", scratch_path: "/".repeat(each(0..4)), with_mutants: Set() }
+  var snapshot = sample.take_snapshot(), workspace = Workspace(layout)
   workspace.prepare(edit snapshot, each(9, 10), [])
   expect snapshot.scratch.read("{workspace.top()}/where").size != io.read("shop/where").size
 }
