@@ -4,7 +4,7 @@
 // This file has what the languages share, and its parts read the forms that only some of them have.
 part scanner/raw_strings, scanner/regexes, scanner/ruby, scanner/shell
 
-import ./languages { Language }
+import ./languages { Embedding, Language, Quote, Quoting }
 
 // A word or a run of operator characters. `is_shell_word` is true in a shell script, outside of
 // (( )), where a < is a redirection and a - begins an option.
@@ -51,18 +51,10 @@ fn Scanner.after_byte(self, at: Size) -> Size {
   min(at + if @source[at] == '\\' { 2 } else { 1 }, @source.size)
 }
 
-fn Scanner.sees_comment_of_c(self) -> Bool {
-  @sees_block_comment() or (@language.has_comments_of_c and @sees("//"))
-}
-
-// Only a parser could tell JSX's text, as in <p>image/* only</p>, from its code. So there a /* that
-// touches a word, a * or a > begins a comment only if that ends on the same line.
-fn Scanner.sees_block_comment(self) -> Bool {
-  if not @language.has_comments_of_c or not @sees("/*") { return false }
-  last = @source[..@at].last() else return true
-  if @language is not :jsx or not (is_word_byte(last) or last is '*' | '>') { return true }
-  end = @end_of("*/", from: @at + 2) else return false
-  not @source[@at..end].has('\n')
+// Returns where the next `text` ends.
+fn Scanner.end_of(self, text: [u8], from: Size) -> Size? {
+  offset = try @source[from..].find_bytes(text)
+  from + offset + text.size
 }
 
 // Passes a token and returns true, or passes one other byte.
@@ -77,7 +69,7 @@ fn Scanner.step(edit self) -> Bool {
   if operator_bytes.has(first) {
     @at += 1
     while @at < @source.size and operator_bytes.has(@source[@at]) {
-      if @sees_comment_of_c() or @string_end() is not none { break }
+      if @text_end() is not none { break }
       @at += 1
     }
 
@@ -89,97 +81,103 @@ fn Scanner.step(edit self) -> Bool {
   false
 }
 
-fn Scanner.skip_text(edit self) -> Bool { @skip_comment() or @skip_string() or @skip_document() }
-
-fn Scanner.skip_comment(edit self) -> Bool {
-  if @sees_block_comment() {
-    @skip_block_comment()
-    return true
-  }
-
-  if @language is :ruby and @sees("=begin") and (@at == 0 or @source[@at - 1] == '\n') {
-    @at = @end_of("\n=end", from: @at) else @source.size
-    return true
-  }
-
-  is_line_comment = if @language.has_comments_of_c {
-    @sees("//") or @sees("#include") or (@at == 0 and @sees("#!"))
-  } else {
-    // The shell has $# and ${#name}.
-    @sees("#") and (@language is not :shell or (@is_after_space() and not @is_in_expansion()))
-  }
-
-  if is_line_comment { @at = @line_end() }
-  is_line_comment
-}
-
-fn Scanner.skip_block_comment(edit self) {
-  var open = 1
-  @at += 2
-  while open > 0 and @at < @source.size {
-    if @sees("*/") {
-      open -= 1
-      @at += 2
-    } else if @sees("/*") and @language is :rust | :kotlin | :swift {
-      open += 1
-      @at += 2
-    } else {
-      @at += 1
-    }
-  }
-}
-
-// Returns where the next `text` ends.
-fn Scanner.end_of(self, text: [u8], from: Size) -> Size? {
-  offset = try @source[from..].find_bytes(text)
-  from + offset + text.size
-}
-
-fn Scanner.skip_string(edit self) -> Bool {
-  @at = (@raw_string_end() else @string_end()) else return false
+fn Scanner.skip_text(edit self) -> Bool {
+  @at = @text_end() else return @skip_document()
   true
 }
 
-// Returns where the string that begins here ends. A quote that's never closed begins none.
-fn Scanner.string_end(self) -> Size? {
-  is_shell = @language is :shell
-  match @source[@at] {
-    '"' if @sees(`"""`) and not is_shell =>
-      @find_closing(`"""`, spans_lines: true, has_escapes: @language is not :kotlin)
-    '"' => @find_closing(`"`, spans_lines: @language is :shell | :rust | :ruby)
-    '`' => @find_closing("`", spans_lines: true, has_escapes: @language is not :go)
-    '\'' if is_shell and @is_after("$") => @find_closing("'", spans_lines: true)
-    '\'' if is_shell => @find_closing("'", spans_lines: true, has_escapes: false)
-    '\'' if @language is :python and @sees("'''") => @find_closing("'''", spans_lines: true)
-    '\'' if @language.has_single_quoted_strings or @sees(`'\`) => @find_closing("'")
-    '\'' => {
-      (_, size) = try @source.decode_char(@at + 1)
-      if @source.get(@at + 1 + size) == '\'' { @at + size + 2 } else { none }
-    }
-    '/' if @may_begin_regex() => @regex_end()
-    '%' if @language is :ruby => @percent_literal_end()
-    else => none
+// Returns where the comment or the string that begins here ends.
+fn Scanner.text_end(self) -> Size? { @comment_end() else @literal_end() else @quoted_end() }
+
+fn Scanner.comment_end(self) -> Size? {
+  match @language.comments {
+    :of_c | :nesting => @c_comment_end()
+    :of_jsx => if @sees_markup() { none } else { @c_comment_end() }
+    :hash => @hash_comment_end()
+    :of_ruby => @ruby_comment_end()
+    :of_shell => @shell_comment_end()
   }
 }
 
-table closing_of(opening: u8) -> u8 {
-  '('  => ')'
-  '['  => ']'
-  '{'  => '}'
-  '<'  => '>'
-  else => opening
+fn Scanner.hash_comment_end(self) -> Size? {
+  if @sees("#") { @line_end() } else { none }
 }
 
-fn Scanner.find_closing(
-  self,
-  quote: [u8],
-  spans_lines: Bool = false,
-  has_escapes: Bool = true,
-) -> Size? {
-  var at = @at + quote.size
-  while at < @source.size and (spans_lines or @source[at] != '\n') {
-    if @source[at..].starts_with(quote) { return at + quote.size }
-    if @embedded_end(quote, at) is some(end) {
+fn Scanner.c_comment_end(self) -> Size? {
+  if @sees("//") or @sees("#include") or (@at == 0 and @sees("#!")) { return @line_end() }
+  if not @sees("/*") { return none }
+  var at = @at + 2, open = 1
+  while open > 0 and at < @source.size {
+    if @source[at..].starts_with("*/") {
+      open -= 1
+      at += 2
+    } else if @source[at..].starts_with("/*") and @language.comments is :nesting {
+      open += 1
+      at += 2
+    } else {
+      at += 1
+    }
+  }
+
+  at
+}
+
+// Only a parser could tell JSX's text, as in <p>image/* only</p>, from its code. So a /* that
+// touches a word, a * or a > is taken for text, unless a */ follows on the same line.
+fn Scanner.sees_markup(self) -> Bool {
+  if not @sees("/*") { return false }
+  last = @source[..@at].last() else return false
+  if not (is_word_byte(last) or last is '*' | '>') { return false }
+  end = @end_of("*/", from: @at + 2) else return true
+  @source[@at..end].has('\n')
+}
+
+fn Scanner.literal_end(self) -> Size? {
+  match @language.literals {
+    :only_quotes | :of_shell => none
+    :rust_raw => @rust_raw_end()
+    :swift_raw => @swift_raw_end()
+    :cpp_raw => @cpp_raw_end()
+    :verbatim => @verbatim_end()
+    :regexes => @regex_end(has_classes: true)
+    :of_ruby => @regex_end(has_classes: false) else @percent_literal_end()
+  }
+}
+
+// A quote that's never closed begins no string.
+fn Scanner.quoted_end(self) -> Size? {
+  if @source[@at] is not '"' | '\'' | '`' { return none }
+  for quote in Quote.all {
+    if @sees(quote.text) and @language.quoting(quote) is some(quoting) {
+      return @find_closing(quote, quoting)
+    }
+  }
+
+  @character_end()
+}
+
+// Tells 'a' and '\n' from a single quote that stands alone.
+fn Scanner.character_end(self) -> Size? {
+  if @sees(`'\`) {
+    return @find_closing(:single, Quoting { spans_lines: false })
+  }
+
+  (_, size) = try @source.decode_char(@at + 1)
+  if @source.get(@at + 1 + size) == '\'' { @at + size + 2 } else { none }
+}
+
+fn Scanner.find_closing(self, quote: Quote, quoting: Quoting) -> Size? {
+  has_escapes = match quoting.backslash {
+    :escapes => true
+    :is_plain => false
+    :escapes_after_dollar => @is_after("$")
+  }
+
+  closing = quote.text
+  var at = @at + closing.size
+  while at < @source.size and (quoting.spans_lines or @source[at] != '\n') {
+    if @source[at..].starts_with(closing) { return at + closing.size }
+    if quoting.embedding is some(embedding) and @embedded_end(embedding, at) is some(end) {
       // Code that's left open takes the rest, which would otherwise be read again at every depth.
       if end == @source.size { return end }
       at = end
@@ -194,26 +192,24 @@ fn Scanner.find_closing(
 // Deeper than this, code in a string is taken for plain text, so that no file can fill the stack.
 const max_nesting = 8
 
-// If code begins at `at`, in a string with this quote, returns where it ends. It has strings of its
-// own, whose quotes don't close the outer one.
-fn Scanner.embedded_end(self, quote: [u8], at: Size) -> Size? {
-  if @nesting >= max_nesting { return none }
-  end = match (@language, quote, @source[at..]) {
-    (:shell, ['"'], ['$', '{', ..]) => @inside(at).quoted_expansion_end()
-    (:shell, ['"'], ['`', ..]) => @inside(at).string_end()
-    (:shell, ['"'], ['$', '(', ..])
-      | (:ruby, ['"'], ['#', '{', ..])
-      | (:kotlin, ['"', ..], ['$', '{', ..])
-      | (:swift, ['"', ..], ['\\', '(', ..])
-      | (:javascript | :typescript | :jsx, ['`'], ['$', '{', ..]) => @code_end(at + 1)
-    else => return none
-  }
-
+// If code begins at `at`, in a string, returns where it ends. It has strings of its own, whose
+// quotes don't close the outer one.
+fn Scanner.embedded_end(self, embedding: Embedding, at: Size) -> Size? {
+  if @nesting >= max_nesting or not embedding.begins(@source[at..]) { return none }
+  end = if embedding is :of_shell { @substitution_end(at) } else { @code_end(at + 1) }
   end else @source.size
 }
 
 fn Scanner.inside(self, at: Size) -> Scanner {
   Scanner { source: @source, language: @language, at, nesting: @nesting + 1 }
+}
+
+table closing_of(opening: u8) -> u8 {
+  '('  => ')'
+  '['  => ']'
+  '{'  => '}'
+  '<'  => '>'
+  else => opening
 }
 
 // Returns where the code ends that begins with the bracket at `from`.
@@ -259,9 +255,9 @@ fn Scanner.skip_document(edit self) -> Bool {
 fn Scanner.announced_end(self) -> [u8]? {
   is_indented = @sees("<<-") or @sees("<<~")
   from = @at + if is_indented { 3 } else { 2 }
-  match @language {
-    :shell => @shell_document_end(from)
-    :ruby => @ruby_document_end(from, is_indented)
+  match @language.literals {
+    :of_shell => @shell_document_end(from)
+    :of_ruby => @ruby_document_end(from, is_indented)
     else => none
   }
 }

@@ -1,5 +1,13 @@
-// Ruby's % literals and here-documents.
+// Ruby's comments, % literals and here-documents.
 part of scanner
+
+fn Scanner.ruby_comment_end(self) -> Size? {
+  if @sees("=begin") and (@at == 0 or @is_after("\n")) {
+    return @end_of("\n=end", from: @at) else @source.size
+  }
+
+  @hash_comment_end()
+}
 
 const percent_letters = ascii_set("qQwWiIrsx")
 const usual_delimiters = ascii_set("([\{<|!/\"'")
@@ -25,6 +33,7 @@ fn Scanner.percent_delimiter(self) -> Size? {
 
 // Brackets nest in it, and unless its letter says otherwise, it may hold code as "…" does.
 fn Scanner.percent_literal_end(self) -> Size? {
+  if not @sees("%") { return none }
   from = try @percent_delimiter()
   opening = @source[from]
   is_plain = @source[@at + 1] is 'q' | 'w' | 'i' | 's'
@@ -32,7 +41,8 @@ fn Scanner.percent_literal_end(self) -> Size? {
   while open > 0 and at < @source.size {
     byte = @source[at]
     if byte == closing_of(opening) { open -= 1 } else if byte == opening { open += 1 }
-    at = (if is_plain or open == 0 { none } else { @embedded_end(`"`, at) }) else @after_byte(at)
+    after_code = if is_plain or open == 0 { none } else { @embedded_end(:hash_brace, at) }
+    at = after_code else @after_byte(at)
   }
 
   at

@@ -1,4 +1,4 @@
-// The shell's commands, arithmetic and expansions.
+// The shell's commands, arithmetic, comments, substitutions and here-documents.
 part of scanner
 
 type ShellState {
@@ -32,6 +32,20 @@ fn Scanner.may_begin_arithmetic(self) -> Bool {
   not @is_in_expansion() or @source[@at - 1] is '$' | '[' | ':'
 }
 
+// The shell has $# and ${#name}.
+fn Scanner.shell_comment_end(self) -> Size? {
+  if @sees("#") and @is_after_space() and not @is_in_expansion() { @line_end() } else { none }
+}
+
+// Returns where the `…`, the ${…} or the $(…) at `at` ends, in double quotes.
+fn Scanner.substitution_end(self, at: Size) -> Size? {
+  match @source[at..] {
+    ['`', ..] => @inside(at).quoted_end()
+    ['$', '{', ..] => @inside(at).quoted_expansion_end()
+    else => @code_end(at + 1)
+  }
+}
+
 const expansion_operators = ascii_set(":-=+?#%/^,")
 
 // Returns where the shell's ${…} ends, in double quotes. A single quote in it begins a string in a
@@ -44,9 +58,9 @@ fn Scanner.quoted_expansion_end(self) -> Size? {
     if byte is '[' | ']' { is_in_index = byte == '[' }
     if operator is none and not is_in_index and expansion_operators.has(byte) { operator = byte }
     at = if byte == '"' or (byte == '\'' and operator is some('#' | '%' | '/' | '^' | ',')) {
-      try Scanner { ..self, at }.string_end()
+      try Scanner { ..self, at }.quoted_end()
     } else {
-      @embedded_end(`"`, at) else @after_byte(at)
+      @embedded_end(:of_shell, at) else @after_byte(at)
     }
   }
 
