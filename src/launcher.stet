@@ -2,7 +2,7 @@
 import exec
 import system
 import unix { Process }
-import ./redirect { Redirect }
+import ./redirect { CommandRedirect }
 
 // In bytes, for each process.
 pub data Limits { memory: Int, file_size: Int }
@@ -11,7 +11,7 @@ pub type Launcher {
   command: List<Text>,
   limits: Limits,
   variables: Map<Text, Text>,
-  redirect: Redirect,
+  redirect: CommandRedirect,
 } where not command.is_empty()
 
 // `real_top` is the project's absolute path.
@@ -28,7 +28,7 @@ pub fn Launcher.new(command: [Text], limits: Limits, real_top: Str) -> Launcher 
     command,
     limits,
     variables,
-    redirect: Redirect(real_top, command + variables.values()),
+    redirect: CommandRedirect(real_top, command + variables.values()),
   }
 }
 

@@ -9,14 +9,15 @@ import system
 // What may stand beside a path, in a shell line or a list of paths.
 const separators = ascii_set(" \t\n:=,;'\"`()[]<>|&")
 
-// The absolute paths that lead into the project, with nothing after the name by which they enter.
-pub data Redirect { entrances: List<Entrance> }
+// Redirects the test command's arguments and variables. It has the absolute paths that lead into
+// the project, with nothing after the name by which they enter.
+pub data CommandRedirect { entrances: List<Entrance> }
 
 // `below` is where `path` leads: "" for the project's top, or a path from there such as "/src".
 pub data Entrance { path: Text, below: Text = "" }
 
 // Finds the entrances that `texts` use, since a path may go through symbolic links.
-pub fn Redirect.new(real_top: Str, texts: [Text]) -> Redirect {
+pub fn CommandRedirect.new(real_top: Str, texts: [Text]) -> CommandRedirect {
   var entrances: List<Entrance> = [Entrance { path: real_top }]
   for text in texts {
     for at in 0..text.size {
@@ -30,7 +31,7 @@ pub fn Redirect.new(real_top: Str, texts: [Text]) -> Redirect {
     }
   }
 
-  Redirect { entrances }
+  CommandRedirect { entrances }
 }
 
 // Follows the path that `text` starts with, a name at a time. A name may have separators in it.
@@ -59,7 +60,7 @@ fn is_same_folder(path: Str, other: Str) -> Bool {
   io.is_same_file(system.any_path(path), system.any_path(other)) catch _ { false }
 }
 
-pub fn Redirect.apply(self, text: Str, workspace: Str) -> Text {
+pub fn CommandRedirect.apply(self, text: Str, workspace: Str) -> Text {
   var redirected = "", copied = 0
   for at in 0..text.size {
     if at < copied { continue }
@@ -107,15 +108,15 @@ fn may_follow_path(after: [u8]) -> Bool {
   next is '/' | '}' or separators.has(next)
 }
 
-// The project's real path, which is the only spelling that's redirected inside its files.
-pub type ProjectPath { bytes: List<u8> } where not bytes.is_empty()
+// Redirects the project's text files. There, only its real path counts, and no other spelling.
+pub type FileRedirect { path: List<u8> } where not path.is_empty()
 
-pub fn ProjectPath.new(real_top: Str) -> ProjectPath {
-  ProjectPath { bytes: system.raw_name_bytes(real_top) }
+pub fn FileRedirect.new(real_top: Str) -> FileRedirect {
+  FileRedirect { path: system.raw_name_bytes(real_top) }
 }
 
-pub fn ProjectPath.is_as_long_as(self, path: Str) -> Bool {
-  @bytes.size == system.raw_name_bytes(path).size
+pub fn FileRedirect.is_path_as_long_as(self, path: Str) -> Bool {
+  @path.size == system.raw_name_bytes(path).size
 }
 
 // The rule for a file as NOTES.md gives it, which shares nothing with the code.
@@ -172,58 +173,58 @@ spec fn replaced(path: [u8], text: [u8], at: Int, workspace: [u8]) -> [u8] {
 }
 
 // A file also has #! lines, and lines that end with a carriage return.
-fn ProjectPath.is_whole_at(self, text: [u8], at: Size) -> Bool {
+fn FileRedirect.is_whole_at(self, text: [u8], at: Size) -> Bool {
   require at <= text.size
-  claim result == stands_whole(@bytes, text, at)
+  claim result == stands_whole(@path, text, at)
 
   before = text[..at]
-  after = text[at..].strip_prefix(@bytes) else return false
+  after = text[at..].strip_prefix(@path) else return false
   (may_precede_path(before) or before.ends_with("#!"))
     and (may_follow_path(after) or after.starts_with("\r"))
 }
 
-fn ProjectPath.find(self, text: [u8], from: Size) -> Size? {
+fn FileRedirect.find(self, text: [u8], from: Size) -> Size? {
   require from <= text.size
 
   // It finds the first place where the path stands whole, and passes over none.
   claim if result is some(at) {
-    from <= at <= text.size - @bytes.size and stands_whole(@bytes, text, at)
+    from <= at <= text.size - @path.size and stands_whole(@path, text, at)
   }
 
-  claim every at in from..(result else text.size) { not stands_whole(@bytes, text, at) }
+  claim every at in from..(result else text.size) { not stands_whole(@path, text, at) }
 
   var next = from
   loop {
-    next += try text[next..].find_bytes(@bytes)
+    next += try text[next..].find_bytes(@path)
     if @is_whole_at(text, next) { return next }
     next += 1
   }
 }
 
 // Returns a text file's contents with `workspace` wherever the path stands whole.
-pub fn ProjectPath.redirect(self, text: [u8], workspace: Str) -> List<u8> {
-  claim result == replaced(@bytes, text, 0, system.raw_name_bytes(workspace))
+pub fn FileRedirect.apply(self, text: [u8], workspace: Str) -> List<u8> {
+  claim result == replaced(@path, text, 0, system.raw_name_bytes(workspace))
 
   replacement = system.raw_name_bytes(workspace)
   var redirected = List<u8>(), copied = 0
   while @find(text, copied) is some(at) {
     // What's been written, and what the rest of the text becomes, make up the whole answer.
-    invariant redirected + replaced(@bytes, text, copied, replacement)
-      == replaced(@bytes, text, 0, replacement)
+    invariant redirected + replaced(@path, text, copied, replacement)
+      == replaced(@path, text, 0, replacement)
 
-    proof is_kept_until(@bytes, text, copied, at, replacement)
+    proof is_kept_until(@path, text, copied, at, replacement)
     redirected.extend(text[copied..at])
     redirected.extend(replacement)
-    copied = at + @bytes.size
+    copied = at + @path.size
   }
 
-  proof is_kept_until(@bytes, text, copied, text.size, replacement)
+  proof is_kept_until(@path, text, copied, text.size, replacement)
   redirected.extend(text[copied..])
   redirected
 }
 
 // Whether the path stands whole in the file, and the file has no NUL byte.
-pub fn ProjectPath.is_in_text_file(self, file: io.File) -> Bool {
+pub fn FileRedirect.applies_to(self, file: io.File) -> Bool {
   var at: Size = 0, pending = List<u8>(), is_found = false
   while file.next_at(edit at) is some(chunk) {
     if chunk.has(0) { return false }
@@ -233,32 +234,32 @@ pub fn ProjectPath.is_in_text_file(self, file: io.File) -> Bool {
   is_found or @find(pending, 0) is not none
 }
 
-// Copies a text file as `redirect` would, but without holding all of it in memory.
-pub fn ProjectPath.redirect_file(
+// Copies a text file as `apply` would, but without holding all of it in memory.
+pub fn FileRedirect.apply_to_file(
   self,
   file: io.File,
   workspace: Str,
   add: fn([u8]) fails io.Error,
 ) {
   var pending = List<u8>()
-  file.read_with(chunk => add(@redirect(@next_piece(edit pending, chunk), workspace)))
-  add(@redirect(pending, workspace))
+  file.read_with(chunk => add(@apply(@next_piece(edit pending, chunk), workspace)))
+  add(@apply(pending, workspace))
 }
 
 // Adds `chunk` to `pending`, and takes out as much as can be searched by itself. That ends with a
 // separator which the path doesn't have, so it can't split the path or change whether it's whole.
-fn ProjectPath.next_piece(self, edit pending: List<u8>, chunk: [u8]) -> List<u8> {
+fn FileRedirect.next_piece(self, edit pending: List<u8>, chunk: [u8]) -> List<u8> {
   claim result + pending == old pending + chunk
 
   // Whatever the rest of the file is, redirecting this piece by itself makes no difference.
   claim every rest: List<u8> {
     every workspace: List<u8> {
-      replaced(@bytes, result + rest, 0, workspace)
-        == replaced(@bytes, result, 0, workspace) + replaced(@bytes, rest, 0, workspace)
+      replaced(@path, result + rest, 0, workspace)
+        == replaced(@path, result, 0, workspace) + replaced(@path, rest, 0, workspace)
     }
   }
 
-  last = chunk.find_last_where(byte => separators.has(byte) and not @bytes.has(byte)) else {
+  last = chunk.find_last_where(byte => separators.has(byte) and not @path.has(byte)) else {
     pending.extend(chunk)
     return []
   }
@@ -266,11 +267,11 @@ fn ProjectPath.next_piece(self, edit pending: List<u8>, chunk: [u8]) -> List<u8>
   pending.extend(chunk[..last + 1])
   prove every rest: List<u8> {
     every workspace: List<u8> {
-      replaced(@bytes, pending + rest, 0, workspace)
-        == replaced(@bytes, pending, 0, workspace) + replaced(@bytes, rest, 0, workspace)
+      replaced(@path, pending + rest, 0, workspace)
+        == replaced(@path, pending, 0, workspace) + replaced(@path, rest, 0, workspace)
     }
   } by {
-    is_replaced_apart(@bytes, pending, rest, 0, workspace)
+    is_replaced_apart(@path, pending, rest, 0, workspace)
   }
 
   replace(edit pending, copy chunk[last + 1..])

@@ -3,7 +3,7 @@ import system { FakeDisk }
 import ./links
 
 fn redirected(text: Str) -> Text {
-  Redirect { entrances: [Entrance { path: "/my/shop" }] }.apply(text, "/copy")
+  CommandRedirect { entrances: [Entrance { path: "/my/shop" }] }.apply(text, "/copy")
 }
 
 test "a path into the project leads into the workspace" {
@@ -22,7 +22,7 @@ test "a path that only looks like it is left alone" {
 test "a path through a link is found too" with Fs, Disk, FileInfo, FileControl = FakeDisk.new() {
   io.make_folders("shop/src")
   links.create(io.Folder.open_to_edit("."), "alias", "shop")
-  expect Redirect("/here/shop", ["/bin:/here/alias/src", "/here/shop/"]).entrances
+  expect CommandRedirect("/here/shop", ["/bin:/here/alias/src", "/here/shop/"]).entrances
     == [Entrance { path: "/here/shop" }, Entrance { path: "/here/alias" }]
 }
 
@@ -68,11 +68,11 @@ test "a path leads into the workspace exactly if it led into the project, and th
   links.create(here, "library", "shopping")
 
   text = mentions.map(((way, route)) => "{way.before}{route.path}{way.after}").join("")
-  expect Redirect("/here/shop", [text]).apply(text, "/copy")
+  expect CommandRedirect("/here/shop", [text]).apply(text, "/copy")
     == mentions.map(((way, route)) => "{way.before}{route.redirected}{way.after}").join("")
 }
 
-fn in_file(text: [u8]) -> List<u8> { ProjectPath("/my/shop").redirect(text, "/copy") }
+fn in_file(text: [u8]) -> List<u8> { FileRedirect("/my/shop").apply(text, "/copy") }
 
 test "in a file, the path also counts after #! and before a carriage return" {
   expect in_file("#!/my/shop/sh\r\n/my/shop\r\n") == "#!/copy/sh\r\n/copy\r\n".bytes
@@ -83,7 +83,7 @@ test "in a file, the path also counts after #! and before a carriage return" {
 test "a file and both paths may have bytes that aren't UTF-8" {
   odd: List<u8> = [0xff]
   name = system.decode_file_name(odd)
-  expect ProjectPath("/{name}").redirect(concat([odd, "=/", odd]), "/copy/{name}")
+  expect FileRedirect("/{name}").apply(concat([odd, "=/", odd]), "/copy/{name}")
     == concat([odd, "=/copy/", odd])
 }
 
@@ -104,27 +104,27 @@ test "a file is redirected as an argument is, however it's cut into chunks" (
   cut: u8,
 ) {
   text = words.map(word => word.text).join("")
-  path = ProjectPath(Word.path.text)
+  redirect = FileRedirect(Word.path.text)
   var pending = List<u8>(), copied = List<u8>()
   for chunk in text.bytes.chunks(Int(cut) % 8 + 1) {
-    copied += path.redirect(path.next_piece(edit pending, chunk), "/copy")
+    copied += redirect.apply(redirect.next_piece(edit pending, chunk), "/copy")
   }
 
-  expect copied + path.redirect(pending, "/copy")
-    == Redirect { entrances: [Entrance { path: Word.path.text }] }.apply(text, "/copy").bytes
+  expect copied + redirect.apply(pending, "/copy")
+    == CommandRedirect { entrances: [Entrance { path: Word.path.text }] }.apply(text, "/copy").bytes
 }
 
 test "a large file is searched to its end" with Fs, Disk, FileInfo, FileControl = FakeDisk.new() {
-  path = ProjectPath("/my/shop")
+  redirect = FileRedirect("/my/shop")
   filler = "a ".repeat(600_000)
   io.save("text", "{filler}/my/shop")
   io.save("binary", "/my/shop {filler}\0")
-  expect path.is_in_text_file(io.open("text")) and not path.is_in_text_file(io.open("binary"))
+  expect redirect.applies_to(io.open("text")) and not redirect.applies_to(io.open("binary"))
 }
 
 test "a path is found and replaced where one read of a file ends and the next begins"
     with Fs, Disk, FileInfo, FileControl = FakeDisk.new() {
-  path = ProjectPath("/my/shop")
+  redirect = FileRedirect("/my/shop")
   io.save("long", " ".repeat(1 << 21))
   var first_read: Size = 0
   _ = io.open("long").next_at(edit first_read)
@@ -134,8 +134,8 @@ test "a path is found and replaced where one read of a file ends and the next be
   end = each("", "\n", "ping")
   io.save("text", "{filler}/my/shop{end}")
   var copied = List<u8>()
-  path.redirect_file(io.open("text"), "/copy", piece => copied.extend(piece))
+  redirect.apply_to_file(io.open("text"), "/copy", piece => copied.extend(piece))
   is_whole = end != "ping"
-  expect path.is_in_text_file(io.open("text")) == is_whole
+  expect redirect.applies_to(io.open("text")) == is_whole
   expect copied == "{filler}{if is_whole { "/copy" } else { "/my/shop" }}{end}".bytes
 }

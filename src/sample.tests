@@ -4,7 +4,7 @@ import io
 import system { FakeDisk }
 import ./links
 import ./project
-import ./redirect { ProjectPath }
+import ./redirect { FileRedirect }
 import ./selection { Patterns }
 import ./snapshot { Snapshot }
 import ./workspace { Layout, Workspace }
@@ -26,7 +26,7 @@ pub fn take_snapshot() -> Snapshot {
   file_details.set_metadata(top, "run", mode: 0o755)
   file_details.set_metadata(top, "data/fixed", mode: 0o555)
   scratch = io.Folder.open_or_create("scratch")
-  Snapshot.create(top, ProjectPath("/here/shop"), project.list(top, Patterns([])), scratch)
+  Snapshot.create(top, FileRedirect("/here/shop"), project.list(top, Patterns([])), scratch)
 }
 
 pub fn new_workspace(with_mutants: [Text] = []) -> Workspace {

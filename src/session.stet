@@ -8,7 +8,7 @@ import ./links
 import ./leaks { Leak }
 import ./mutants { Mutant, Source }
 import ./project { Entry }
-import ./redirect { ProjectPath }
+import ./redirect { FileRedirect }
 import ./rounds { Jobs }
 import ./runner { Runner, Setup }
 import ./saved { SavedEntry }
@@ -111,7 +111,7 @@ fn run_in(scratch_path: Path, top: io.Folder, real_top: Str, plan: Plan) -> Find
 fn take_snapshot(top: io.Folder, real_top: Str, listed: [Entry], scratch_path: Path) -> Snapshot {
   var entries = copy listed
   links.retarget(edit entries, real_top)
-  Snapshot.create(top, ProjectPath(real_top), entries, io.Folder.open_to_edit(scratch_path))
+  Snapshot.create(top, FileRedirect(real_top), entries, io.Folder.open_to_edit(scratch_path))
 }
 
 // Fails if there are none.

@@ -8,7 +8,7 @@ import system
 import tasks
 import ./disk
 import ./project { Entry }
-import ./redirect { ProjectPath }
+import ./redirect { FileRedirect }
 import ./stamps { Damage, Stamp }
 
 pub type Snapshot {
@@ -16,7 +16,7 @@ pub type Snapshot {
   pub readonly scratch: io.Folder,
   pub readonly entries: List<Entry>,
   folders: Set<Text>,
-  pub readonly project_path: ProjectPath,
+  pub readonly file_redirect: FileRedirect,
   // The text files that have the project's path in them.
   pub readonly with_project_path: Set<Text>,
   // What each file's stamp is, unless a test has touched it.
@@ -52,7 +52,7 @@ fn in_reserve(path: Str) -> Text { project.join("reserve", path) }
 // Copies the project's files. They're never linked to, since even that would change them.
 pub fn Snapshot.create(
   top: io.Folder,
-  take project_path: ProjectPath,
+  take file_redirect: FileRedirect,
   take entries: List<Entry>,
   take scratch: io.Folder,
 ) -> Snapshot {
@@ -77,7 +77,7 @@ pub fn Snapshot.create(
         disk.copy_file(top.open(entry.path), scratch, in_reserve(entry.path), entry)
         reserve_stamps[entry.path] = stamps.read_existing(scratch, in_reserve(entry.path))
         copy_from_reserve(scratch, entry)
-        if project_path.is_in_text_file(scratch.open(in_reserve(entry.path))) {
+        if file_redirect.applies_to(scratch.open(in_reserve(entry.path))) {
           with_project_path.add(entry.path)
         }
       }
@@ -90,7 +90,7 @@ pub fn Snapshot.create(
   }
 
   expected = read_stamps(scratch, entries)
-  Snapshot { scratch, entries, folders, project_path, with_project_path, expected, reserve_stamps }
+  Snapshot { scratch, entries, folders, file_redirect, with_project_path, expected, reserve_stamps }
 }
 
 fn copy_from_reserve(scratch: io.Folder, entry: Entry) {
@@ -170,7 +170,7 @@ pub fn Snapshot.copy_to(self, entry: Entry, place: Str) -> Stamp {
 pub fn Snapshot.redirect_to(self, entry: Entry, place: Str, workspace: Str) {
   original = @scratch.open(in_snapshot(entry.path))
   disk.create_file(@scratch, place, entry, file => {
-    @project_path.redirect_file(original, workspace, piece => file.add(piece))
+    @file_redirect.apply_to_file(original, workspace, piece => file.add(piece))
   })
 }
 

@@ -7,7 +7,7 @@ import ./disk
 import ./links
 import ./mutants { Source }
 import ./project { Entry }
-import ./redirect { ProjectPath }
+import ./redirect { FileRedirect }
 import ./snapshot { Snapshot }
 import ./stamps { Damage, Stamp }
 
@@ -101,7 +101,7 @@ pub fn Workspace.prepare(edit self, edit snapshot: Snapshot, run_number: Int, ne
 
   if not @is_linked { @link(edit snapshot) }
   old_home = @home
-  @choose_home(run_number, snapshot.project_path)
+  @choose_home(run_number, snapshot.file_redirect)
   @fresh_copies.clear()
   snapshot.scratch.rename(old_home, @home, durable: false)
   disk.make_folder(snapshot.scratch, @temp_folder())
@@ -185,21 +185,21 @@ fn Workspace.drop_lasting_copy(edit self, snapshot: Snapshot, path: Str) {
 
 // A redirected file keeps its date, so it mustn't keep its size too. A cache that goes by those, as
 // Python's bytecode does, would pass for current and lead back to the project.
-fn Workspace.choose_home(edit self, run_number: Int, project_path: ProjectPath) {
+fn Workspace.choose_home(edit self, run_number: Int, file_redirect: FileRedirect) {
   @home = "run-{run_number}"
-  if project_path.is_as_long_as(@absolute(@top())) { @home += "_" }
+  if file_redirect.is_path_as_long_as(@absolute(@top())) { @home += "_" }
 }
 
 // The file has to be a new one. Writing to a link, or dating it, would alter every workspace.
 fn Workspace.swap_in(self, snapshot: Snapshot, entry: Entry, contents: [u8]) {
   claim before disk.create_file(_, path, _, _) { path == @place_of(entry.path) }
   claim before io.File.add(_, bytes) {
-    bytes == snapshot.project_path.redirect(contents, @absolute(@top()))
+    bytes == snapshot.file_redirect.apply(contents, @absolute(@top()))
   }
 
   claim if succeeds { io.File.add.calls.size == 1 }
 
-  redirected = snapshot.project_path.redirect(contents, @absolute(@top()))
+  redirected = snapshot.file_redirect.apply(contents, @absolute(@top()))
   disk.create_file(snapshot.scratch, @place_of(entry.path), entry, file => file.add(redirected))
 }
 
