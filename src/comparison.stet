@@ -184,7 +184,7 @@ fn find_stale(
   var stale = List<SavedEntry>()
   for turn, entry in entries {
     if entry.verdict is not :missed or taken[turn] is not none { continue }
-    path = entry.excerpt.path
+    path = entry.excerpt.swap.path
     if not excluded.covers(path) and not unchosen.has(path) { stale.push(entry) }
   }
 

@@ -3,7 +3,21 @@
 import printf
 import ./mutants { Mutant, Source }
 
-pub data Excerpt { path: Text, old_word: Text, new_word: Text, old_line: Text, new_line: Text }
+pub data Excerpt { swap: Swap, old_line: Text, new_line: Text }
+
+// Which word a mutant replaces, and in which file. It's all that a list of mutants needs.
+pub data Swap { path: Text, old_word: Text, new_word: Text }
+
+pub fn Swap.of(mutant: Mutant, sources: [Source]) -> Swap {
+  source = sources[mutant.source]
+  change = mutant.change
+  Swap {
+    path: printf.replace_control_chars(source.path),
+    // Only operators and plain words have mutants, so this has no control characters.
+    old_word: source.contents[change.from..change.to].utf8_lossy(),
+    new_word: change.replacement,
+  }
+}
 
 // A minified file may be one long line, so only this many bytes on each side of a change are shown.
 const max_context = 60
@@ -13,14 +27,10 @@ pub fn Excerpt.of(mutant: Mutant, sources: [Source]) -> Excerpt {
   change = mutant.change
   start = line_start(source.contents[change.from - (change.column - 1)..change.from])
   end = line_end(source.contents[change.to..])
-  old_word = printable(source.contents[change.from..change.to])
-  Excerpt {
-    path: printf.replace_control_chars(source.path),
-    old_word,
-    new_word: change.replacement,
-    old_line: "{start}{old_word}{end}",
-    new_line: "{start}{change.replacement}{end}",
-  }
+  swap = Swap.of(mutant, sources)
+  old_line = "{start}{swap.old_word}{end}"
+  new_line = "{start}{swap.new_word}{end}"
+  Excerpt { swap, old_line, new_line }
 }
 
 fn line_start(before_change: [u8]) -> Text {

@@ -191,7 +191,7 @@ fn list_mutants(project_path: Path, plan: Plan) -> u8 {
   top = io.Folder.open_to_read(project_path)
   sources = project.read_sources(top, project.list(top, plan.excluded), plan.selection)
   chosen = saved.choose_mutants(mutants.find(sources), sources, plan.retest)
-  io.write_stdout(chosen.map(mutant => "{report.describe(mutant, sources)}\n").join(""))
+  io.write_stdout(report.listing(chosen, sources))
   0
 }
 

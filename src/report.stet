@@ -1,26 +1,37 @@
 // The words of the report. Names and code come from the project, so they're made safe to print.
 import printf
 import ./comparison { Comparison }
-import ./excerpts { Excerpt }
+import ./excerpts { Excerpt, Swap }
 import ./leaks { Leak }
-import ./mutants { Job, Mutant, Source }
+import ./mutants { Change, Job, Mutant, Source }
 import ./saved { SavedEntry }
 import ./selection { Glob }
 import ./session { Findings }
 import ./verdicts { CleanRunFailed, Doubt, TimeoutRule, Verdict }
 
 // One line, such as "calc.py:3:10: `<` to `<=`".
-pub fn describe(mutant: Mutant, sources: [Source]) -> Text {
-  source = sources[mutant.source]
-  change = mutant.change
-  original = source.contents[change.from..change.to].utf8_lossy()
-  path = printf.replace_control_chars(source.path)
-  "{path}:{change.line}:{change.column}: `{original}` to `{change.replacement}`"
+fn describe(mutant: Mutant, sources: [Source]) -> Text {
+  heading(Swap.of(mutant, sources), mutant.change)
+}
+
+fn heading(swap: Swap, change: Change) -> Text {
+  "{swap.path}:{change.line}:{change.column}: `{swap.old_word}` to `{swap.new_word}`"
+}
+
+pub fn listing(found: [Mutant], sources: [Source]) -> Text {
+  var text = ""
+  for mutant in found {
+    text.add(describe(mutant, sources))
+    text.push('\n')
+  }
+
+  text
 }
 
 fn entry(verdict: Verdict, mutant: Mutant, sources: [Source]) -> Text {
   shown = Excerpt.of(mutant, sources)
-  "{verdict.name} {describe(mutant, sources)}\n  - {shown.old_line}\n  + {shown.new_line}\n\n"
+  first_line = "{verdict.name} {heading(shown.swap, mutant.change)}"
+  "{first_line}\n  - {shown.old_line}\n  + {shown.new_line}\n\n"
 }
 
 // The entries of those of the first `count` mutants that have this verdict and aren't accepted, in

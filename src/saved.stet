@@ -1,6 +1,6 @@
 // The entries of a report that the engineer has saved, and the mutants that they fit.
 import system
-import ./excerpts { Excerpt }
+import ./excerpts { Excerpt, Swap }
 import ./mutants { Mutant, Source }
 import ./verdicts { Verdict }
 
@@ -54,13 +54,14 @@ fn parse_entry(place: Str, verdict: Verdict, heading: Str, later_lines: [Str]) -
   [minus, plus, ..] = later_lines else return none
   old_line = try minus.strip_prefix("  - ")
   new_line = try plus.strip_prefix("  + ")
+  swap = Swap { path, old_word, new_word }
   SavedEntry {
     place,
     verdict,
     heading,
     line: try line.parse_digits(10),
     column: try column.parse_digits(10),
-    excerpt: without_mark(Excerpt { path, old_word, new_word, old_line, new_line }),
+    excerpt: without_mark(Excerpt { swap, old_line, new_line }),
   }
 }
 

@@ -1,5 +1,5 @@
 import ./comparison { Comparison }
-import ./excerpts { Excerpt }
+import ./excerpts { Excerpt, Swap }
 import ./mutants { Source }
 import ./report
 import ./session { Findings }
@@ -18,9 +18,7 @@ test "entries are read from among other lines, whatever ends them" {
       line: 3,
       column: 2,
       excerpt: Excerpt {
-        path: "a.c",
-        old_word: "++",
-        new_word: "--",
+        swap: Swap { path: "a.c", old_word: "++", new_word: "--" },
         old_line: "i++;",
         new_line: "i--;",
       },
