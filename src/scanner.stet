@@ -139,8 +139,8 @@ fn Scanner.literal_end(self) -> Size? {
     :swift_raw => @swift_raw_end()
     :cpp_raw => @cpp_raw_end()
     :verbatim => @verbatim_end()
-    :regexes => @regex_end(has_classes: true)
-    :of_ruby => @regex_end(has_classes: false) else @percent_literal_end()
+    :regexes => if @sees("/") { @regex_end(has_classes: true) } else { none }
+    :of_ruby => @ruby_literal_end()
   }
 }
 

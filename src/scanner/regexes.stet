@@ -15,7 +15,7 @@ fn Scanner.may_begin_regex(self) -> Bool {
 // With `has_classes`, a slash between [ and ] doesn't end a regular expression. If it's the last on
 // the line, the bracket was no class after all.
 fn Scanner.regex_end(self, has_classes: Bool) -> Size? {
-  if not @sees("/") or not @may_begin_regex() { return none }
+  if not @may_begin_regex() { return none }
   var at = @at + 1, is_in_class = false, end: Size? = none
   while at < @source.size and @source[at] != '\n' {
     match @source[at] {

@@ -9,6 +9,14 @@ fn Scanner.ruby_comment_end(self) -> Size? {
   @hash_comment_end()
 }
 
+fn Scanner.ruby_literal_end(self) -> Size? {
+  match @source[@at] {
+    '/' => @regex_end(has_classes: false)
+    '%' => @percent_literal_end()
+    else => none
+  }
+}
+
 const percent_letters = ascii_set("qQwWiIrsx")
 const usual_delimiters = ascii_set("([\{<|!/\"'")
 
@@ -33,7 +41,6 @@ fn Scanner.percent_delimiter(self) -> Size? {
 
 // Brackets nest in it, and unless its letter says otherwise, it may hold code as "…" does.
 fn Scanner.percent_literal_end(self) -> Size? {
-  if not @sees("%") { return none }
   from = try @percent_delimiter()
   opening = @source[from]
   is_plain = @source[@at + 1] is 'q' | 'w' | 'i' | 's'
