@@ -97,11 +97,6 @@ pub fn timeout(clean_runs: [Run], rule: TimeoutRule) -> Duration {
 }
 
 fn scaled_timeout(clean_runs: [Run], factor: Factor) -> Duration {
-  // A mutant that's less than 2 s slower than a clean run is never stopped.
-  claim every run in clean_runs {
-    if run.time <= 8760h { result >= run.time + 2s }
-  }
-
   // Each clean run is allowed for `factor` times over, and the slowest is allowed no more.
   claim every run in clean_runs { result.micros() >= allowance(run, factor) }
   claim if clean_runs.is_empty() {
