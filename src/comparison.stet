@@ -51,6 +51,9 @@ pub fn Comparison.accepts(self, index: Size) -> Bool {
 }
 
 pub fn Comparison.leaves_a_miss(self, found: Findings) -> Bool {
+  claim result
+    == any index, verdict in found.verdicts { verdict is :missed and not @accepts(index) }
+
   for index, verdict in found.verdicts {
     if verdict is :missed and not @accepts(index) { return true }
   }

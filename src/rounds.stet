@@ -7,7 +7,7 @@ import ./verdicts { Ending, Run, TimeoutRule, Verdict, allowance }
 pub type Jobs = Int where it >= 1
 
 // The rounds, in order. Each is one call of `Runner.run_all`.
-type Round =
+spec type Round =
   | baseline        // the unaltered project, alone
   | rebuilds        // clean rebuilds, side by side
   | mutants         // every mutant
@@ -186,6 +186,7 @@ pub fn judge_mutants<E>(
     every mutant in found { was_rebuilt_within(timeout, mutant.source) }
   }
 
+  // This is what the last claim needs, whichever way the rebuilds went.
   prove every index, mutant in found {
     if mutant_runs[index].verdict() is :timeout { was_rebuilt_within(timeout, mutant.source) }
   }
