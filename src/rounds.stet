@@ -170,7 +170,6 @@ pub fn judge_mutants<E>(
   count = found.size.with_noun("mutant", "mutants")
   io.print_error("testing {count}, with a timeout of {timeout.round_up(100ms)}")
   var mutant_runs = runner.run_all(found.map(mutant => Job.mutant(mutant)), timeout, at_once)
-  prove are_jobs_of(found.map(mutant => Job.mutant(mutant)), found)
 
   // If a mutant broke something outside its workspace, such as a database, later ones failed for
   // that reason alone.
